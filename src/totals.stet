@@ -1,0 +1,147 @@
+// Tightens limits on an episode's running total against each other.
+//
+// It isn't enough to keep a range for each running total, since two totals can both be vague while
+// the rise between them is known exactly. So this keeps a ceiling on the rise between pairs of
+// totals, and lowers it by way of a third: a rise from A to C is at most A to B plus B to C. A
+// floor is a ceiling on the rise in the other direction.
+//
+// A limit only links totals that are within a week of each other, or a total and the release. So
+// those are the only pairs to keep, and one sweep in each direction makes every ceiling as low as
+// it can be. This is the algorithm P3C (Planken, de Weerdt and van der Krogt, 2008).
+import ./limits { Limit, days_in_week }
+
+// The reads that one day can have had. `high` is none if no figure covers the day.
+pub data Range { low: Int, high: Int? }
+
+// None stands for no ceiling. A sum of many figures may not fit in an Int.
+type Ceiling = i128?
+
+// The ceilings on the rises from one mark, and on the rise to it from the release.
+data Links {
+  from_release: Ceiling = none,
+  to_release: Ceiling = none,
+  to_nearby: [Ceiling; 2 * days_in_week + 1] = [none; 2 * days_in_week + 1],
+}
+
+// A mark stands for the running total as a day begins, and `days` has that day for each mark, in
+// order. Mark 0 is the release. The others are just where limits start or end, so that the work
+// depends on the number of figures and not on their dates.
+type Totals { days: List<Size>, links: List<Links> }
+
+// The limits can't all be met.
+type Impossible {}
+
+fn Totals.ceiling(self, from: Size, to: Size) -> Ceiling {
+  if from == 0 { return @links[to].from_release }
+  if to == 0 { return @links[from].to_release }
+  @links[from].to_nearby[to - from + days_in_week]
+}
+
+// Records that the total rises by at most `most` from one mark to another.
+fn Totals.cap(edit self, from: Size, to: Size, most: i128) {
+  if from == to and most < 0 { fail Impossible {} }
+  if @ceiling(from, to) is some(known) and known <= most { return }
+
+  if from == 0 {
+    @links[to].from_release = most
+  } else if to == 0 {
+    @links[from].to_release = most
+  } else {
+    @links[from].to_nearby[to - from + days_in_week] = most
+  }
+}
+
+fn Totals.tighten(edit self, from: Size, via: Size, to: Size) {
+  first = @ceiling(from, via) else return
+  second = @ceiling(via, to) else return
+  @cap(from, to, first + second)
+}
+
+// Returns the last mark that's at or before the start of this day.
+fn Totals.mark_at(self, day: Size) -> Size { @days.partition_point(marked => marked <= day) - 1 }
+
+fn marked_days(limits: [Limit]) -> List<Size> {
+  var days: List<Size> = [0]
+  for limit in limits { days.extend([limit.start, limit.end]) }
+  days.sort_by_int(day => day)
+  days.dedup()
+  days
+}
+
+fn Totals.new(limits: [Limit]) -> Totals {
+  days = marked_days(limits)
+  var totals = Totals { links: List.filled(days.size, Links {}), days }
+
+  // No day's reads are negative, so the total never falls.
+  for mark in 1..totals.days.size { totals.cap(mark, mark - 1, 0) }
+
+  for limit in limits {
+    start = totals.mark_at(limit.start)
+    end = totals.mark_at(limit.end)
+    totals.cap(start, end, limit.high)
+    totals.cap(end, start, -i128(limit.low))
+  }
+
+  totals
+}
+
+// A mark's neighbors are the release and the next seven marks, which are all linked to each other.
+fn Totals.neighbor_count(self, mark: Size) -> Size { min(days_in_week + 1, @days.size - mark) }
+
+fn neighbor(mark: Size, index: Size) -> Size {
+  if index == 0 { 0 } else { mark + index }
+}
+
+// Passes what's known of each mark on to its neighbors. Any contradiction shows up in this sweep.
+fn Totals.sweep_forward(edit self) {
+  for mark in 1..@days.size {
+    count = @neighbor_count(mark)
+    for i in 0..count {
+      for j in 0..count { @tighten(neighbor(mark, i), mark, neighbor(mark, j)) }
+    }
+  }
+}
+
+// Brings what the later figures say back to each mark, from neighbors whose ceilings are final.
+fn Totals.sweep_back(edit self) {
+  for mark in reverse 1..@days.size {
+    count = @neighbor_count(mark)
+    for i in 0..count {
+      for j in 0..count {
+        @tighten(mark, neighbor(mark, i), neighbor(mark, j))
+        @tighten(neighbor(mark, j), neighbor(mark, i), mark)
+      }
+    }
+  }
+}
+
+fn Totals.range_on(self, day: Size) -> Range {
+  mark = @mark_at(day)
+  if mark + 1 == @days.size { return Range { low: 0, high: none } }
+
+  // If several days lie between two marks, any one of them may have had all of the reads, or none.
+  is_alone = @days[mark + 1] - @days[mark] == 1
+  fall = @ceiling(mark + 1, mark) else panic("the total is known never to fall")
+  Range {
+    low: if is_alone { Int(-fall) } else { 0 },
+    high: @ceiling(mark, mark + 1).map(most => Int(most)),
+  }
+}
+
+// Returns the range of each of the first `day_count` days, or none if the limits contradict.
+pub fn daily_ranges(limits: [Limit], day_count: Size) -> List<Range>? {
+  {
+    var totals = Totals(limits)
+    totals.sweep_forward()
+    totals.sweep_back()
+    List.filled_by(day_count, day => totals.range_on(day))
+  } catch Impossible(_) {
+    none
+  }
+}
+
+pub fn is_contradictory(limits: [Limit]) -> Bool {
+  var totals = Totals(limits) catch Impossible(_) { return true }
+  totals.sweep_forward() catch Impossible(_) { return true }
+  false
+}

@@ -1,0 +1,39 @@
+fn exactly(start: Size, end: Size, reads: Int) -> Limit {
+  Limit { start, end, low: reads, high: reads }
+}
+
+fn between(low: Int, high: Int?) -> Range { Range { low, high } }
+
+test "totals a day apart force the day between them" {
+  expect daily_ranges([exactly(0, 1, 10), exactly(0, 2, 25)], 2)
+    == [between(10, 10), between(15, 15)]
+}
+
+test "days share the reads across a missing total, and an uncovered day has no ceiling" {
+  expect daily_ranges([exactly(0, 1, 10), exactly(0, 3, 25)], 4)
+    == [between(10, 10), between(0, 15), between(0, 15), between(0, none)]
+}
+
+test "a day can be forced although no running total is known" {
+  ranges = daily_ranges([exactly(1, 8, 0), exactly(2, 9, 40)], 9) else panic("they agree")
+  expect ranges[0] == between(0, none) and ranges[8] == between(40, 40)
+}
+
+test "a later figure narrows an earlier day" {
+  limits = [Limit { start: 0, end: 1, low: 50, high: 150 }, exactly(1, 8, 30), exactly(0, 8, 100)]
+  expect daily_ranges(limits, 1) == [between(70, 70)]
+}
+
+test "a total can't fall, be negative, or count reads on no days" {
+  expect is_contradictory([exactly(0, 1, 10), exactly(0, 900, 9)])
+  expect is_contradictory([exactly(3, 10, -1)])
+  expect is_contradictory([exactly(0, 0, 1)])
+  expect not is_contradictory([exactly(0, 0, 0)]) and not is_contradictory([])
+}
+
+test "the largest and smallest figures don't overflow" {
+  most = Int.max_value()
+  expect daily_ranges([exactly(0, 1, most), exactly(1, 8, most), exactly(8, 15, most)], 2)
+    == [between(most, most), between(0, most)]
+  expect is_contradictory([exactly(0, 1, Int.min_value())])
+}
