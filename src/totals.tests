@@ -1,3 +1,6 @@
+import random
+import ./model
+
 fn exactly(start: Size, end: Size, reads: Int) -> Limit {
   Limit { start, end, low: reads, high: reads }
 }
@@ -36,4 +39,37 @@ test "the largest and smallest figures don't overflow" {
   expect daily_ranges([exactly(0, 1, most), exactly(1, 8, most), exactly(8, 15, most)], 2)
     == [between(most, most), between(0, most)]
   expect is_contradictory([exactly(0, 1, Int.min_value())])
+}
+
+test "the ranges are those of every history that meets the limits" {
+  histories = model.all_histories(11, 4)
+  var rng = random.new(1), contradictory = 0
+  for _ in 0..1000 {
+    var limits: List<Limit> = [Limit { start: 0, end: 11, low: 0, high: 4 }]
+    for _ in 0..rng.below(7) {
+      end = rng.below(12)
+      start = if rng.below(3) == 0 { 0 } else { max(end - 7, 0) }
+      low = rng.below(4)
+      limits.push(Limit { start, end, low, high: low + rng.below(2) })
+    }
+
+    expected = model.ranges_by_trial(histories, limits)
+    expect daily_ranges(limits, 11) == expected
+    expect is_contradictory(limits) == (expected is none)
+    if expected is none { contradictory += 1 }
+  }
+
+  expect 100 < contradictory < 900
+}
+
+test "two sweeps give the same ranges as tightening every pair of totals" {
+  var rng = random.new(2)
+  for _ in 0..1000 {
+    day_count = rng.below(50)
+    mistakes = rng.below(2)
+    limits = model.random_limits(edit rng, day_count, mistakes)
+    expected = model.ranges_by_all_pairs(limits, day_count)
+    expect daily_ranges(limits, day_count) == expected
+    expect is_contradictory(limits) == (expected is none)
+  }
 }
