@@ -1,0 +1,66 @@
+// Finds the limits that contradict one another, without deciding which of them is wrong.
+import ./limits { Limit }
+import ./totals
+
+pub data Sifted {
+  // Each has the positions, in order, of limits that can't all be met, but could without any one.
+  contradictions: List<List<Size>>,
+  // The limits that are in no contradiction. They can all be met.
+  undisputed: List<Limit>,
+}
+
+data Entry { position: Size, limit: Limit }
+
+fn conflict(entries: [Entry]) -> Bool { totals.is_contradictory(entries.map(entry => entry.limit)) }
+
+// Given that `assumed` and `suspects` conflict, returns just the suspects that it takes, preferring
+// those that come first. This is Junker's QuickXplain.
+fn culprits(assumed: [Entry], suspects: [Entry]) -> List<Entry> {
+  if conflict(assumed) { return [] }
+  if suspects.size <= 1 { return copy suspects }
+
+  middle = suspects.size / 2
+  later = culprits(assumed + suspects[..middle], suspects[middle..])
+  culprits(assumed + later, suspects[..middle]) + later
+}
+
+// Removes groups of entries until the rest agree with `assumed`, and returns the rest. Each half is
+// settled first, so that a figure is blamed along with others near it where that's possible, and
+// not with a chain of weeks that goes back to the release.
+fn settle(assumed: [Entry], entries: [Entry], edit groups: List<List<Entry>>) -> List<Entry> {
+  if not conflict(assumed + entries) { return copy entries }
+  if entries.size <= 1 {
+    groups.push(assumed + entries)
+    return []
+  }
+
+  middle = entries.size / 2
+  earlier = settle(assumed, entries[..middle], edit groups)
+  var rest = earlier + settle(assumed, entries[middle..], edit groups)
+  while conflict(assumed + rest) {
+    nearest_first = rest.sorted_by(entry => (entry.position - entries[middle].position).abs())
+    group = culprits(assumed, nearest_first)
+    rest.retain(entry => not group.has(entry))
+    groups.push(assumed + group)
+  }
+
+  rest
+}
+
+// The contradictions are easiest to read if the limits are in order of their dates.
+pub fn sift(limits: [Limit]) -> Sifted {
+  entries = List.filled_by(limits.size, position => Entry { position, limit: limits[position] })
+  var groups = List<List<Entry>>()
+  var rest = settle([], entries, edit groups)
+
+  // A limit that was removed may be the true one, so whatever else it contradicts is disputed too.
+  // Otherwise the last of three rival figures would win, just because the other two were paired.
+  for disputed in groups.filter(group => group.size > 1).flat_map(group => group) {
+    rest = settle([disputed], rest, edit groups)
+  }
+
+  Sifted {
+    contradictions: groups.map(group => group.map(entry => entry.position).sorted()).sorted(),
+    undisputed: rest.map(entry => entry.limit),
+  }
+}
