@@ -1,0 +1,74 @@
+// What the partner has published about an episode, and which of it still stands.
+import json { Json }
+import time { Date }
+import ./limits { Limit, days_in_week }
+import ./rounding { Rounding }
+
+// The reads as of the end of `date`. A date may be missing from a history, or be stated many times.
+pub data Statement<T> { date: Date, published: Moment, reads: T }
+pub data History { released: Date, weekly: List<Statement<Int>>, lifetime: List<Statement<Text>> }
+
+pub History is Json
+
+pub table Kind | title: Str {
+  weekly       | "seven-day total"
+  lifetime     | "lifetime count"
+}
+
+// A statement that stands, as it was shown and as a limit on the running total.
+pub data Figure { kind: Kind, date: Date, published: Moment, shown: Text, limit: Limit }
+
+pub type BadFigure = not_a_count(Date, Text) | premature(Kind, Date)
+
+pub BadFigure is Shown {
+  fn text(self) -> Text {
+    match self {
+      :not_a_count(date, shown) => "can't read the lifetime count for {date}: {json.quote(shown)}"
+      :premature(kind, date) => "the {kind.title} for {date} was published before that day began"
+    }
+  }
+}
+
+// Drops each statement that was restated later. If several tie for the latest, they all stand.
+fn standing<T: Copy + Owned>(statements: [Statement<T>]) -> List<Statement<T>> {
+  var latest = Map<Date, Moment>()
+  for statement in statements {
+    if latest.get(statement.date) is some(known) and known >= statement.published { continue }
+    latest[statement.date] = statement.published
+  }
+
+  statements.filter(statement => latest.get(statement.date) == statement.published)
+}
+
+// The partner's calendar may be as much as a day ahead of UTC.
+fn Figure.is_premature(self) -> Bool { time.days_between(time.date(@published), @date) > 1 }
+
+// How many days the episode has been out by the end of this date.
+fn days_out(released: Date, date: Date) -> Size { max(time.days_between(released, date) + 1, 0) }
+
+fn weekly_figure(released: Date, statement: Statement<Int>) -> Figure {
+  Statement { date, published, reads } = statement
+  end = days_out(released, date)
+  limit = Limit { start: max(end - days_in_week, 0), end, low: reads, high: reads }
+  Figure { kind: :weekly, date, published, shown: "{reads}", limit }
+}
+
+fn lifetime_figure(released: Date, statement: Statement<Text>, rounding: Rounding) -> Figure {
+  Statement { date, published, reads } = statement
+  counts = rounding.counts_shown_as(reads) else fail BadFigure.not_a_count(date, reads)
+  limit = Limit { start: 0, end: days_out(released, date), low: counts.low, high: counts.high }
+  Figure { kind: :lifetime, date, published, shown: reads, limit }
+}
+
+// Returns the figures that stand, in order of their dates.
+pub fn History.figures(self, rounding: Rounding) -> List<Figure> {
+  var figures = standing(@weekly).map(statement => weekly_figure(@released, statement))
+    + standing(@lifetime).map(statement => lifetime_figure(@released, statement, rounding))
+  if figures.first_where(figure => figure.is_premature()) is some(early) {
+    fail BadFigure.premature(early.kind, early.date)
+  }
+
+  figures.sort_by(figure => (figure.date, Int(figure.kind), figure.shown[..]))
+  figures.dedup()
+  figures
+}
