@@ -1,0 +1,44 @@
+// Writes out what was recovered for one episode.
+import printf
+import time { Date }
+import ./figures { Figure }
+import ./recovery { Recovery }
+import ./totals { Range }
+
+fn range_text(range: Range) -> Text {
+  high = range.high else return "{range.low} or more"
+  if high == range.low { "{high}" } else { "{range.low} to {high}" }
+}
+
+fn date_of(released: Date, day: Size) -> Date {
+  released.plus_days(day) else panic("no day is later than the last figure's date")
+}
+
+fn contradiction_lines(released: Date, figures: [Figure]) -> Text {
+  var lines = if figures.size == 1 {
+    "  contradiction: this figure can't be true\n"
+  } else {
+    "  contradiction: these figures can't all be true\n"
+  }
+
+  for figure in figures {
+    remark = if figure.date < released { " (before the release)" } else { "" }
+    lines += "    {figure.kind.title} for {figure.date}{remark}: "
+    lines += "{printf.replace_control_chars(figure.shown)}, published {figure.published}\n"
+  }
+
+  lines
+}
+
+pub fn as_text(id: Str, released: Date, recovered: Recovery) -> Text {
+  var lines = "{printf.replace_control_chars(id)}, released {released}\n"
+  for figures in recovered.contradictions { lines += contradiction_lines(released, figures) }
+
+  if recovered.days.is_empty() { lines += "  no figures since the release\n" }
+  remark = if recovered.contradictions.is_empty() { "" } else { " (provisional)" }
+  for day, range in recovered.days {
+    lines += "  {date_of(released, day)}  {range_text(range)}{remark}\n"
+  }
+
+  lines
+}
