@@ -37,7 +37,7 @@ fn settle(assumed: [Entry], entries: [Entry], edit groups: List<List<Entry>>) ->
   middle = entries.size / 2
   earlier = settle(assumed, entries[..middle], edit groups)
   var rest = earlier + settle(assumed, entries[middle..], edit groups)
-  while conflict(assumed + rest) {
+  while conflict(assumed + copy rest) {
     nearest_first = rest.sorted_by(entry => (entry.position - entries[middle].position).abs())
     group = culprits(assumed, nearest_first)
     rest.retain(entry => not group.has(entry))
