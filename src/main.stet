@@ -16,6 +16,7 @@ data Options {
   episodes: List<Text>,
   direction: Direction = :unknown,  // which way lifetime counts are rounded
   significant_zeros: Bool,          // the zeros that end 12,300 or 120K are real digits
+  json: Bool,                       // print a line of JSON for each episode
 }
 
 Options is cli.Cli { episodes as "EPISODE", direction as "--rounding" }
@@ -49,8 +50,14 @@ fn print_episode(id: Str, history: History, options: Options) -> Outcome {
 
   standing = history.figures(assumed) catch e { return complain(:incomplete, "{id}: {e}") }
   recovered = recovery.recover(standing)
-  io.write_stdout(report.as_text(id, history.released, recovered))
-  if recovered.contradictions.is_empty() { :consistent } else { :contradictory }
+  output = if options.json {
+    report.as_json_line(id, history.released, recovered)
+  } else {
+    report.as_text(id, history.released, recovered)
+  }
+
+  io.write_stdout(output)
+  if recovered.has_contradictions() { :contradictory } else { :consistent }
 }
 
 // Each batch is fetched before any of it is worked on, so that a slow episode can't make another's

@@ -71,6 +71,24 @@ test "it prints all episodes in the partner's order, and exits with 1 for a cont
   })
 }
 
+test "--json prints a line for each episode" {
+  with_partner(() => {
+    run = run_command("--json")
+    [first, second] = run.stdout.lines() else panic("there are two episodes")
+    expect run.exit_code == 1
+    expect first
+      == `{"episode":"tide-2","released":"2027-01-10","provisional":true,"contradictions":[[`
+        + `{"kind":"weekly","date":"2027-01-10","published":"2027-01-20T00:00:00.000Z",`
+        + `"shown":"900"},`
+        + `{"kind":"lifetime","date":"2027-01-10","published":"2027-01-20T00:00:00.000Z",`
+        + `"shown":"1.1K"}]],"days":[{"date":"2027-01-10","min":0,"max":null}]}`
+    expect second
+      == `{"episode":"moon-1","released":"2027-01-10","provisional":false,"contradictions":[],`
+        + `"days":[{"date":"2027-01-10","min":900,"max":900},`
+        + `{"date":"2027-01-11","min":301,"max":499}]}`
+  })
+}
+
 test "knowing how the partner rounds narrows the ranges" {
   with_partner(() => {
     expect run_command("--rounding nearest moon-1").stdout.ends_with("  350 to 450\n")

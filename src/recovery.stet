@@ -7,6 +7,8 @@ import ./totals { Range }
 // has any effect on their ranges.
 pub data Recovery { days: List<Range>, contradictions: List<List<Figure>> }
 
+pub fn Recovery.has_contradictions(self) -> Bool { not @contradictions.is_empty() }
+
 pub fn recover(figures: [Figure]) -> Recovery {
   sifted = contradictions.sift(figures.map(figure => figure.limit))
   day_count = figures.map(figure => figure.limit.end).max() else 0

@@ -1,4 +1,5 @@
 // Writes out what was recovered for one episode.
+import json { Json }
 import printf
 import time { Date }
 import ./figures { Figure }
@@ -35,10 +36,46 @@ pub fn as_text(id: Str, released: Date, recovered: Recovery) -> Text {
   for figures in recovered.contradictions { lines += contradiction_lines(released, figures) }
 
   if recovered.days.is_empty() { lines += "  no figures since the release\n" }
-  remark = if recovered.contradictions.is_empty() { "" } else { " (provisional)" }
+  remark = if recovered.has_contradictions() { " (provisional)" } else { "" }
   for day, range in recovered.days {
     lines += "  {date_of(released, day)}  {range_text(range)}{remark}\n"
   }
 
   lines
+}
+
+data DayJson { date: Date, min: Int, max: Int? }
+data FigureJson { kind: Text, date: Date, published: Moment, shown: Text }
+
+data EpisodeJson {
+  episode: Text,
+  released: Date,
+  provisional: Bool,
+  contradictions: List<List<FigureJson>>,
+  days: List<DayJson>,
+}
+
+DayJson is Json { writes_null = true }
+EpisodeJson is Json
+
+fn figure_json(figure: Figure) -> FigureJson {
+  Figure { kind, date, published, shown, .. } = figure
+  FigureJson { kind: kind.name, date, published, shown }
+}
+
+pub fn as_json_line(id: Str, released: Date, recovered: Recovery) -> Text {
+  days = List.filled_by(recovered.days.size, day => {
+    range = recovered.days[day]
+    DayJson { date: date_of(released, day), min: range.low, max: range.high }
+  })
+
+  episode = EpisodeJson {
+    episode: id,
+    released,
+    provisional: recovered.has_contradictions(),
+    contradictions: recovered.contradictions.map(figures => figures.map(figure_json)),
+    days,
+  }
+
+  json.encode(episode) + "\n"
 }
