@@ -115,6 +115,21 @@ fn Totals.sweep_back(edit self) {
   }
 }
 
+fn Totals.lowest(self, mark: Size) -> i128 {
+  if mark == 0 { return 0 }
+  -(@ceiling(mark, 0) else panic("the sweeps give every total a floor"))
+}
+
+// Whether the lowest totals make a history that meets the limits. After both sweeps they always do,
+// which confirms that no contradiction was missed.
+fn Totals.lowest_meet(self, limits: [Limit]) -> Bool {
+  lowest = List.filled_by(@days.size, mark => @lowest(mark))
+  lowest.is_sorted() and limits.all(limit => {
+    rise = lowest[@mark_at(limit.end)] - lowest[@mark_at(limit.start)]
+    limit.low <= rise <= limit.high
+  })
+}
+
 fn Totals.range_on(self, day: Size) -> Range {
   mark = @mark_at(day)
   if mark + 1 == @days.size { return Range { low: 0, high: none } }
@@ -134,6 +149,7 @@ pub fn daily_ranges(limits: [Limit], day_count: Size) -> List<Range>? {
     var totals = Totals(limits)
     totals.sweep_forward()
     totals.sweep_back()
+    if not totals.lowest_meet(limits) { panic("the sweeps missed a contradiction") }
     List.filled_by(day_count, day => totals.range_on(day))
   } catch Impossible(_) {
     none

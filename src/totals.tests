@@ -34,6 +34,14 @@ test "a total can't fall, be negative, or count reads on no days" {
   expect not is_contradictory([exactly(0, 0, 0)]) and not is_contradictory([])
 }
 
+test "the final check notices a limit that the totals don't meet" {
+  var totals = Totals([exactly(0, 1, 10), exactly(0, 2, 25)])
+  totals.sweep_forward()
+  totals.sweep_back()
+  expect totals.lowest_meet([exactly(1, 2, 15)])
+  expect not totals.lowest_meet([exactly(1, 2, each(14, 16))])
+}
+
 test "the largest and smallest figures don't overflow" {
   most = Int.max_value()
   expect daily_ranges([exactly(0, 1, most), exactly(1, 8, most), exactly(8, 15, most)], 2)
