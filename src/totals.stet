@@ -8,10 +8,14 @@
 // A limit only links totals that are within a week of each other, or a total and the release. So
 // those are the only pairs to keep, and one sweep in each direction makes every ceiling as low as
 // it can be. This is the algorithm P3C (Planken, de Weerdt and van der Krogt, 2008).
-import ./limits { Limit, days_in_week }
+import ./limits { Limit, days_in_week, explains, is_history, total_before, total_rises_by_the_day }
 
 // The reads that one day can have had. `high` is none if no figure covers the day.
-pub data Range { low: Int, high: Int? }
+pub data Range { low: Int, high: Int? } where 0 <= low <= (high else low)
+
+pub spec fn Range.holds(self, reads: Int) -> Bool {
+  @low <= reads and if @high is some(high) { reads <= high } else { true }
+}
 
 // None stands for no ceiling. A sum of many figures may not fit in an Int.
 type Ceiling = i128?
@@ -27,11 +31,39 @@ data Links {
 // order. Mark 0 is the release. The others are just where limits start or end, so that the work
 // depends on the number of figures and not on their dates.
 type Totals { days: List<Size>, links: List<Links> }
+  claim @links.size == @days.size and is_increasing(@days)
+
+spec fn is_increasing(days: [Size]) -> Bool {
+  every at in 1..days.size { days[at - 1] < days[at] }
+}
+
+spec fn Totals.rise(self, reads: [Int], from: Int, to: Int) -> Int {
+  total_before(reads, @days.get(to) else 0) - total_before(reads, @days.get(from) else 0)
+}
+
+spec fn is_under(rise: Int, ceiling: Ceiling) -> Bool {
+  if ceiling is some(most) { rise <= most } else { true }
+}
+
+// Whether these daily reads stay under every ceiling.
+spec fn Totals.allows(self, reads: [Int]) -> Bool {
+  every mark, links in @links {
+    is_under(@rise(reads, 0, mark), links.from_release)
+      and is_under(@rise(reads, mark, 0), links.to_release)
+      and every slot in 0..links.to_nearby.size {
+        is_under(@rise(reads, mark, mark + slot - days_in_week), links.to_nearby[slot])
+      }
+  }
+}
 
 // The limits can't all be met.
 type Impossible {}
 
 fn Totals.ceiling(self, from: Size, to: Size) -> Ceiling {
+  claim every reads: [Int] {
+    if @allows(reads) { is_under(@rise(reads, from, to), result) }
+  }
+
   if from == 0 { return @links[to].from_release }
   if to == 0 { return @links[from].to_release }
   @links[from].to_nearby[to - from + days_in_week]
@@ -39,6 +71,13 @@ fn Totals.ceiling(self, from: Size, to: Size) -> Ceiling {
 
 // Records that the total rises by at most `most` from one mark to another.
 fn Totals.cap(edit self, from: Size, to: Size, most: i128) {
+  claim @days == old @days
+  claim every reads: [Int] {
+    if (old self).allows(reads) and (old self).rise(reads, from, to) <= most {
+      succeeds and @allows(reads)
+    }
+  }
+
   if from == to and most < 0 { fail Impossible {} }
   if @ceiling(from, to) is some(known) and known <= most { return }
 
@@ -52,15 +91,29 @@ fn Totals.cap(edit self, from: Size, to: Size, most: i128) {
 }
 
 fn Totals.tighten(edit self, from: Size, via: Size, to: Size) {
+  claim @days == old @days
+  claim every reads: [Int] {
+    if (old self).allows(reads) { succeeds and @allows(reads) }
+  }
+
   first = @ceiling(from, via) else return
   second = @ceiling(via, to) else return
   @cap(from, to, first + second)
 }
 
 // Returns the last mark that's at or before the start of this day.
-fn Totals.mark_at(self, day: Size) -> Size { @days.partition_point(marked => marked <= day) - 1 }
+fn Totals.mark_at(self, day: Size) -> Size {
+  claim result < @days.size and @days[result] <= day
+  claim if result + 1 < @days.size { day < @days[result + 1] }
+  claim if @days.has(day) { @days[result] == day }
+
+  @days.partition_point(marked => marked <= day) - 1
+}
 
 fn marked_days(limits: [Limit]) -> List<Size> {
+  claim is_increasing(result)
+  claim every limit in limits { result.has(limit.start) and result.has(limit.end) }
+
   var days: List<Size> = [0]
   for limit in limits { days.extend([limit.start, limit.end]) }
   days.sort_by_int(day => day)
@@ -69,6 +122,10 @@ fn marked_days(limits: [Limit]) -> List<Size> {
 }
 
 fn Totals.new(limits: [Limit]) -> Totals {
+  claim every reads: [Int] {
+    if explains(reads, limits) { succeeds and result.allows(reads) }
+  }
+
   days = marked_days(limits)
   var totals = Totals { links: List.filled(days.size, Links {}), days }
 
@@ -94,6 +151,11 @@ fn neighbor(mark: Size, index: Size) -> Size {
 
 // Passes what's known of each mark on to its neighbors. Any contradiction shows up in this sweep.
 fn Totals.sweep_forward(edit self) {
+  claim @days == old @days
+  claim every reads: [Int] {
+    if (old self).allows(reads) { succeeds and @allows(reads) }
+  }
+
   for mark in 1..@days.size {
     count = @neighbor_count(mark)
     for i in 0..count {
@@ -104,6 +166,11 @@ fn Totals.sweep_forward(edit self) {
 
 // Brings what the later figures say back to each mark, from neighbors whose ceilings are final.
 fn Totals.sweep_back(edit self) {
+  claim @days == old @days
+  claim every reads: [Int] {
+    if (old self).allows(reads) { succeeds and @allows(reads) }
+  }
+
   for mark in reverse 1..@days.size {
     count = @neighbor_count(mark)
     for i in 0..count {
@@ -131,6 +198,12 @@ fn Totals.lowest_meet(self, limits: [Limit]) -> Bool {
 }
 
 fn Totals.range_on(self, day: Size) -> Range {
+  claim every reads: [Int] {
+    if is_history(reads) and @allows(reads) and day < reads.size { result.holds(reads[day]) }
+  } by {
+    total_rises_by_the_day(reads, day)
+  }
+
   mark = @mark_at(day)
   if mark + 1 == @days.size { return Range { low: 0, high: none } }
 
@@ -145,6 +218,16 @@ fn Totals.range_on(self, day: Size) -> Range {
 
 // Returns the range of each of the first `day_count` days, or none if the limits contradict.
 pub fn daily_ranges(limits: [Limit], day_count: Size) -> List<Range>? {
+  claim if result is some(ranges) { ranges.size == day_count }
+
+  // No range leaves out a history that the limits allow, so a single number is a forced one.
+  claim every reads: [Int] {
+    if explains(reads, limits) {
+      result is some(ranges)
+        and every day in 0..min(day_count, reads.size) { ranges[day].holds(reads[day]) }
+    }
+  }
+
   {
     var totals = Totals(limits)
     totals.sweep_forward()
@@ -157,6 +240,10 @@ pub fn daily_ranges(limits: [Limit], day_count: Size) -> List<Range>? {
 }
 
 pub fn is_contradictory(limits: [Limit]) -> Bool {
+  claim if result {
+    every reads: [Int] { not explains(reads, limits) }
+  }
+
   var totals = Totals(limits) catch Impossible(_) { return true }
   totals.sweep_forward() catch Impossible(_) { return true }
   false
