@@ -30,9 +30,24 @@ pub BadFigure is Shown {
 }
 
 // Drops each statement that was restated later. If several tie for the latest, they all stand.
-fn standing<T: Copy + Owned>(statements: [Statement<T>]) -> List<Statement<T>> {
+fn standing<T: Copy + Equal + Owned>(statements: [Statement<T>]) -> List<Statement<T>> {
+  claim every statement in result { statements.has(statement) }
+  claim every statement in statements {
+    result.has(statement) == every other in statements {
+      if other.date == statement.date { other.published <= statement.published }
+    }
+  }
+
   var latest = Map<Date, Moment>()
-  for statement in statements {
+  for at, statement in statements {
+    invariant every seen in statements[..at] {
+      latest.get(seen.date) is some(last) and seen.published <= last
+    }
+
+    invariant every date, last in latest {
+      any other in statements { other.date == date and other.published == last }
+    }
+
     if latest.get(statement.date) is some(known) and known >= statement.published { continue }
     latest[statement.date] = statement.published
   }

@@ -59,7 +59,26 @@ fn Direction.margins(self, step: Int) -> (Int, Int) {
   }
 }
 
+// Whether rounding `count` can give the value that's displayed.
+spec fn Displayed.can_show(self, count: Int, direction: Direction) -> Bool {
+  is_nearest = 2 * (count - @value).abs() <= @step
+  is_floor = @value <= count < @value + @step
+  is_ceiling = @value - @step < count <= @value
+  match direction {
+    :unknown => is_nearest or is_floor or is_ceiling
+    :nearest => is_nearest
+    :down => is_floor
+    :up => is_ceiling
+  }
+}
+
 fn Displayed.counts(self, direction: Direction) -> Counts? {
+  claim if result is some(counts) {
+    every count: Int {
+      (counts.low <= count <= counts.high) == (count >= 0 and @can_show(count, direction))
+    }
+  }
+
   (below, above) = direction.margins(@step)
   Counts { low: max(@value - below, 0), high: try @value.checked_add(above) }
 }
