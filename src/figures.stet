@@ -24,7 +24,7 @@ pub BadFigure is Shown {
   fn text(self) -> Text {
     match self {
       :not_a_count(date, shown) => "can't read the lifetime count for {date}: {json.quote(shown)}"
-      :premature(kind, date) => "the {kind.title} for {date} was published before that day began"
+      :premature(kind, date) => "the {kind.title} for {date} was published before that day ended"
     }
   }
 }
@@ -55,8 +55,12 @@ fn standing<T: Copy + Equal + Owned>(statements: [Statement<T>]) -> List<Stateme
   statements.filter(statement => latest.get(statement.date) == statement.published)
 }
 
-// The partner's calendar may be as much as a day ahead of UTC.
-fn Figure.is_premature(self) -> Bool { time.days_between(time.date(@published), @date) > 1 }
+const furthest_ahead_of_utc = 14h
+
+// Whether it was published before its day had ended in any time zone, and so can't cover all of it.
+fn Figure.is_premature(self) -> Bool {
+  @published < @date.start_of_day() + 24h - furthest_ahead_of_utc
+}
 
 // How many days the episode has been out by the end of this date.
 fn days_out(released: Date, date: Date) -> Size { max(time.days_between(released, date) + 1, 0) }

@@ -40,7 +40,7 @@ test "a count that can't be read is refused, unless it was restated" {
   expect history(lifetime: [stated(12, "lots"), stated(12, "9", 48h)]).shown() == ["9"]
 }
 
-test "a figure from the future is refused, allowing for time zones" {
-  expect history([stated(12, 7, -24h)]).shown() == ["7"]
-  expect history([stated(12, 7, -25h)]).shown() fails :premature(:weekly, _)
+test "a figure for an unfinished day is refused, allowing for time zones" {
+  expect history([stated(12, 7, 10h)]).shown() == ["7"]
+  expect history([stated(12, 7, each(10h - 1s, -25h))]).shown() fails :premature(:weekly, _)
 }

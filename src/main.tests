@@ -109,7 +109,7 @@ test "an episode that can't be fetched doesn't stop the others" {
 test "a history that can't be read is refused, with the reason" {
   (body, reason) = each(
     (episode([], [statement(10, `"lots"`)]), `lifetime count for 2027-01-10: "lots"`),
-    (episode([statement(22, "5")], []), "2027-01-22 was published before that day began"),
+    (episode([statement(22, "5")], []), "2027-01-22 was published before that day ended"),
     (episode([statement(10, "null")], []), "weekly[0].reads"),
     (episode([statement(10, "1.5")], []), "weekly[0].reads"),
     (episode([statement(10, "9223372036854775808")], []), "weekly[0].reads"),
