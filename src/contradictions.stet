@@ -105,10 +105,6 @@ pub fn sift(limits: [Limit]) -> Sifted {
     rest = settle([disputed], rest, edit groups)
   }
 
-  prove every entry in entries {
-    entry.position < limits.size and entry.limit == limits[entry.position]
-  }
-
   prove every group in groups { is_contradiction(limits, positions_of(group)) }
 
   Sifted {

@@ -32,9 +32,3 @@ pub proof fn total_never_falls(reads: [Int], earlier: Int, later: Int) {
     total_before(reads, earlier) <= total_before(reads, later)
   }
 }
-
-pub proof fn total_rises_by_the_day(reads: [Int], day: Int) {
-  claim if 0 <= day < reads.size {
-    total_before(reads, day + 1) == total_before(reads, day) + reads[day]
-  }
-}

@@ -8,7 +8,7 @@
 // A limit only links totals that are within a week of each other, or a total and the release. So
 // those are the only pairs to keep, and one sweep in each direction makes every ceiling as low as
 // it can be. This is the algorithm P3C (Planken, de Weerdt and van der Krogt, 2008).
-import ./limits { Limit, days_in_week, explains, is_history, total_before, total_rises_by_the_day }
+import ./limits { Limit, days_in_week, explains, is_history, total_before }
 
 // The reads that one day can have had. `high` is none if no figure covers the day.
 pub data Range { low: Int, high: Int? } where 0 <= low <= (high else low)
@@ -200,8 +200,6 @@ fn Totals.lowest_meet(self, limits: [Limit]) -> Bool {
 fn Totals.range_on(self, day: Size) -> Range {
   claim every reads: [Int] {
     if is_history(reads) and @allows(reads) and day < reads.size { result.holds(reads[day]) }
-  } by {
-    total_rises_by_the_day(reads, day)
   }
 
   mark = @mark_at(day)
