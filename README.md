@@ -56,11 +56,11 @@ Two parts of that first step are proved too: a statement is dropped exactly when
 same date, and a rounded value stands for exactly the counts that round to it.
 
 **Checked on every run:** no range goes below zero, and some history meets all of the figures that
-aren't named, so no contradiction is left among them.
+the days come from, so no contradiction is left among those.
 
 **Only tested:**
 - Against slow models: ranges are as narrow as they can be, a contradiction names no figure that it
-  doesn't need, and the figures behind provisional days are just those that aren't named.
+  doesn't need, and the days come from just the figures that aren't named.
 - By examples: which days a figure covers (and so that none is before the release), reading a value
   and its precision from text such as 1.3K, fetching, and printing.
 - The built program, on ten-year histories whose true reads are known. One that agrees takes under
