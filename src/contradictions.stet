@@ -1,5 +1,5 @@
 // Finds the limits that contradict one another, without deciding which of them is wrong.
-import ./limits { Limit, is_history, meets }
+import ./limits { Limit, Reads, is_history, meets }
 import ./totals
 
 pub data Sifted {
@@ -11,12 +11,12 @@ pub data Sifted {
 
 data Entry { position: Size, limit: Limit }
 
-spec fn satisfies(reads: [Int], entries: [Entry]) -> Bool {
+spec fn satisfies(reads: Reads, entries: [Entry]) -> Bool {
   is_history(reads) and every entry in entries { meets(reads, entry.limit) }
 }
 
 spec fn is_impossible(entries: [Entry]) -> Bool {
-  every reads: [Int] { not satisfies(reads, entries) }
+  every reads: Reads { not satisfies(reads, entries) }
 }
 
 // Whether these entries are taken from the other two lists, and no history satisfies them.
@@ -74,7 +74,7 @@ fn settle(assumed: [Entry], entries: [Entry], edit groups: List<List<Entry>>) ->
 
 // Whether every history breaks one of the limits at these positions.
 pub spec fn is_contradiction(limits: [Limit], positions: [Size]) -> Bool {
-  every reads: [Int] {
+  every reads: Reads {
     if is_history(reads) {
       any at in positions { at < limits.size and not meets(reads, limits[at]) }
     }

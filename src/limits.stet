@@ -8,27 +8,37 @@ pub const days_in_week = 7
 pub data Limit { start: Size, end: Size, low: Int, high: Int }
   where start <= end and (start == 0 or end - start <= days_in_week)
 
-// `reads` has a number for each day from the release. Days past its end have none.
-pub spec fn total_before(reads: [Int], day: Int) -> Int {
-  reads[..min(max(day, 0), reads.size)].sum()
+// A number of reads for each day from the release. Only claims use this, so its numbers and its
+// length have no limit.
+pub spec data Reads { daily: List<Int> }
+
+// A day before the release has no reads, and nor does one past the end of the list.
+pub spec fn Reads.on(self, day: Int) -> Int { @daily.get(day) else 0 }
+
+pub spec fn total_before(reads: Reads, day: Int) -> Int {
+  reads.daily[..min(max(day, 0), reads.daily.size)].sum()
 }
 
-pub spec fn meets(reads: [Int], limit: Limit) -> Bool {
+pub spec fn meets(reads: Reads, limit: Limit) -> Bool {
   limit.low <= total_before(reads, limit.end) - total_before(reads, limit.start) <= limit.high
 }
 
-pub spec fn is_history(reads: [Int]) -> Bool {
-  every count in reads { count >= 0 }
+pub spec fn is_history(reads: Reads) -> Bool {
+  every count in reads.daily { count >= 0 }
 }
 
 // Whether these could be the true daily reads.
-pub spec fn explains(reads: [Int], limits: [Limit]) -> Bool {
+pub spec fn explains(reads: Reads, limits: [Limit]) -> Bool {
   is_history(reads) and every limit in limits { meets(reads, limit) }
 }
 
-pub proof fn total_never_falls(reads: [Int], earlier: Int, later: Int) {
+pub proof fn total_never_falls(reads: Reads, earlier: Int, later: Int) {
   about total_before(reads, earlier), total_before(reads, later)
   claim if is_history(reads) and earlier <= later {
     total_before(reads, earlier) <= total_before(reads, later)
   }
+}
+
+pub proof fn total_rises_by_reads(reads: Reads, day: Int) {
+  claim total_before(reads, day + 1) == total_before(reads, day) + reads.on(day)
 }

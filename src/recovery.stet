@@ -1,7 +1,7 @@
 // Recovers an episode's daily reads from its figures.
 import ./contradictions
 import ./figures { Figure }
-import ./limits { is_history, meets }
+import ./limits { Reads, is_history, meets }
 import ./totals { Range }
 
 // `days` runs from the release to the date of the last figure. No figure that's in a contradiction
@@ -11,7 +11,7 @@ pub data Recovery { days: List<Range>, contradictions: List<List<Figure>> }
 pub fn Recovery.has_contradictions(self) -> Bool { not @contradictions.is_empty() }
 
 // Whether these could be the true daily reads.
-spec fn explains(reads: [Int], figures: [Figure]) -> Bool {
+spec fn explains(reads: Reads, figures: [Figure]) -> Bool {
   is_history(reads) and every figure in figures { meets(reads, figure.limit) }
 }
 
@@ -23,14 +23,14 @@ pub fn recover(figures: [Figure]) -> Recovery {
 
   // Figures are only called contradictory if no history could explain them.
   claim every named in result.contradictions {
-    every reads: [Int] { not explains(reads, named) }
+    every reads: Reads { not explains(reads, named) }
   }
 
   // If a history explains all of the figures, none is disputed, and no range leaves it out.
-  claim every reads: [Int] {
+  claim every reads: Reads {
     if explains(reads, figures) {
       result.contradictions.is_empty()
-        and every day in 0..min(result.days.size, reads.size) { result.days[day].holds(reads[day]) }
+        and every day, range in result.days { range.holds(reads.on(day)) }
     }
   }
 

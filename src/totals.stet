@@ -8,7 +8,9 @@
 // A limit only links totals that are within a week of each other, or a total and the release. So
 // those are the only pairs to keep, and one sweep in each direction makes every ceiling as low as
 // it can be. This is the algorithm P3C (Planken, de Weerdt and van der Krogt, 2008).
-import ./limits { Limit, days_in_week, explains, is_history, total_before }
+import ./limits {
+  Limit, Reads, days_in_week, explains, is_history, total_before, total_rises_by_reads,
+}
 
 // The reads that one day can have had. `high` is none if no figure covers the day.
 pub data Range { low: Int, high: Int? } where 0 <= low <= (high else low)
@@ -37,7 +39,7 @@ spec fn is_increasing(days: [Size]) -> Bool {
   every at in 1..days.size { days[at - 1] < days[at] }
 }
 
-spec fn Totals.rise(self, reads: [Int], from: Int, to: Int) -> Int {
+spec fn Totals.rise(self, reads: Reads, from: Int, to: Int) -> Int {
   total_before(reads, @days.get(to) else 0) - total_before(reads, @days.get(from) else 0)
 }
 
@@ -46,7 +48,7 @@ spec fn is_under(rise: Int, ceiling: Ceiling) -> Bool {
 }
 
 // Whether these daily reads stay under every ceiling.
-spec fn Totals.allows(self, reads: [Int]) -> Bool {
+spec fn Totals.allows(self, reads: Reads) -> Bool {
   every mark, links in @links {
     is_under(@rise(reads, 0, mark), links.from_release)
       and is_under(@rise(reads, mark, 0), links.to_release)
@@ -60,7 +62,7 @@ spec fn Totals.allows(self, reads: [Int]) -> Bool {
 type Impossible {}
 
 fn Totals.ceiling(self, from: Size, to: Size) -> Ceiling {
-  claim every reads: [Int] {
+  claim every reads: Reads {
     if @allows(reads) { is_under(@rise(reads, from, to), result) }
   }
 
@@ -72,7 +74,7 @@ fn Totals.ceiling(self, from: Size, to: Size) -> Ceiling {
 // Records that the total rises by at most `most` from one mark to another.
 fn Totals.cap(edit self, from: Size, to: Size, most: i128) {
   claim @days == old @days
-  claim every reads: [Int] {
+  claim every reads: Reads {
     if (old self).allows(reads) and (old self).rise(reads, from, to) <= most {
       succeeds and @allows(reads)
     }
@@ -92,7 +94,7 @@ fn Totals.cap(edit self, from: Size, to: Size, most: i128) {
 
 fn Totals.tighten(edit self, from: Size, via: Size, to: Size) {
   claim @days == old @days
-  claim every reads: [Int] {
+  claim every reads: Reads {
     if (old self).allows(reads) { succeeds and @allows(reads) }
   }
 
@@ -122,7 +124,7 @@ fn marked_days(limits: [Limit]) -> List<Size> {
 }
 
 fn Totals.new(limits: [Limit]) -> Totals {
-  claim every reads: [Int] {
+  claim every reads: Reads {
     if explains(reads, limits) { succeeds and result.allows(reads) }
   }
 
@@ -152,7 +154,7 @@ fn neighbor(mark: Size, index: Size) -> Size {
 // Passes what's known of each mark on to its neighbors. Any contradiction shows up in this sweep.
 fn Totals.sweep_forward(edit self) {
   claim @days == old @days
-  claim every reads: [Int] {
+  claim every reads: Reads {
     if (old self).allows(reads) { succeeds and @allows(reads) }
   }
 
@@ -167,7 +169,7 @@ fn Totals.sweep_forward(edit self) {
 // Brings what the later figures say back to each mark, from neighbors whose ceilings are final.
 fn Totals.sweep_back(edit self) {
   claim @days == old @days
-  claim every reads: [Int] {
+  claim every reads: Reads {
     if (old self).allows(reads) { succeeds and @allows(reads) }
   }
 
@@ -198,8 +200,14 @@ fn Totals.lowest_meet(self, limits: [Limit]) -> Bool {
 }
 
 fn Totals.range_on(self, day: Size) -> Range {
-  claim every reads: [Int] {
-    if is_history(reads) and @allows(reads) and day < reads.size { result.holds(reads[day]) }
+  claim every reads: Reads {
+    if is_history(reads) and @allows(reads) { result.holds(reads.on(day)) }
+  }
+
+  prove every reads: Reads {
+    total_before(reads, day + 1) == total_before(reads, day) + reads.on(day)
+  } by {
+    total_rises_by_reads(reads, day)
   }
 
   mark = @mark_at(day)
@@ -219,10 +227,9 @@ pub fn daily_ranges(limits: [Limit], day_count: Size) -> List<Range>? {
   claim if result is some(ranges) { ranges.size == day_count }
 
   // No range leaves out a history that the limits allow, so a single number is a forced one.
-  claim every reads: [Int] {
+  claim every reads: Reads {
     if explains(reads, limits) {
-      result is some(ranges)
-        and every day in 0..min(day_count, reads.size) { ranges[day].holds(reads[day]) }
+      result is some(ranges) and every day in 0..day_count { ranges[day].holds(reads.on(day)) }
     }
   }
 
@@ -239,7 +246,7 @@ pub fn daily_ranges(limits: [Limit], day_count: Size) -> List<Range>? {
 
 pub fn is_contradictory(limits: [Limit]) -> Bool {
   claim if result {
-    every reads: [Int] { not explains(reads, limits) }
+    every reads: Reads { not explains(reads, limits) }
   }
 
   var totals = Totals(limits) catch Impossible(_) { return true }
