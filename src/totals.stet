@@ -33,7 +33,7 @@ data Links {
 // order. Mark 0 is the release. The others are just where limits start or end, so that the work
 // depends on the number of figures and not on their dates.
 type Totals { days: List<Size>, links: List<Links> }
-  claim @links.size == @days.size and is_increasing(@days)
+  claim @links.size == @days.size and @days.first() == 0 and is_increasing(@days)
 
 spec fn is_increasing(days: [Size]) -> Bool {
   every at in 1..days.size { days[at - 1] < days[at] }
@@ -43,18 +43,62 @@ spec fn Totals.rise(self, reads: Reads, from: Int, to: Int) -> Int {
   total_before(reads, @days.get(to) else 0) - total_before(reads, @days.get(from) else 0)
 }
 
-spec fn is_under(rise: Int, ceiling: Ceiling) -> Bool {
+spec fn Totals.are_linked(self, a: Int, b: Int) -> Bool {
+  0 <= a < @days.size
+    and 0 <= b < @days.size
+    and (a == 0 or b == 0 or -days_in_week <= a - b <= days_in_week)
+}
+
+// The ceiling on the rise from one mark to another. Proofs use this, and not the way it's stored.
+spec fn Totals.most(self, from: Int, to: Int) -> Int? {
+  opaque
+
+  claim if not @are_linked(from, to) { result is none }
+  claim if @are_linked(from, to) and from == to { result == 0 }
+
+  if not @are_linked(from, to) { return none }
+  if from == to { return 0 }
+  stored = if from == 0 {
+    @links[to].from_release
+  } else if to == 0 {
+    @links[from].to_release
+  } else {
+    @links[from].to_nearby[to - from + days_in_week]
+  }
+
+  if stored is some(most) { most } else { none }
+}
+
+spec fn is_under(rise: Int, ceiling: Int?) -> Bool {
   if ceiling is some(most) { rise <= most } else { true }
+}
+
+spec fn lower(a: Int?, b: Int?) -> Int? {
+  if b is some(most) and is_under(most, a) { b } else { a }
+}
+
+// The ceiling from one mark to another, once it has been lowered by way of a third.
+spec fn Totals.most_via(self, from: Int, via: Int, to: Int) -> Int? {
+  if @most(from, via) is some(first) and @most(via, to) is some(second) {
+    lower(@most(from, to), first + second)
+  } else {
+    @most(from, to)
+  }
 }
 
 // Whether these daily reads stay under every ceiling.
 spec fn Totals.allows(self, reads: Reads) -> Bool {
-  every mark, links in @links {
-    is_under(@rise(reads, 0, mark), links.from_release)
-      and is_under(@rise(reads, mark, 0), links.to_release)
-      and every slot in 0..links.to_nearby.size {
-        is_under(@rise(reads, mark, mark + slot - days_in_week), links.to_nearby[slot])
-      }
+  every a in 0..@days.size {
+    every b in 0..@days.size { is_under(@rise(reads, a, b), @most(a, b)) }
+  }
+}
+
+// Whether the totals are `earlier`, but for the ceiling from one mark to another.
+spec fn Totals.sets(self, earlier: Totals, from: Int, to: Int, ceiling: Int?) -> Bool {
+  every a in 0..@days.size {
+    every b in 0..@days.size {
+      @most(a, b) == if a == from and b == to { ceiling } else { earlier.most(a, b) }
+    }
   }
 }
 
@@ -62,10 +106,11 @@ spec fn Totals.allows(self, reads: Reads) -> Bool {
 type Impossible {}
 
 fn Totals.ceiling(self, from: Size, to: Size) -> Ceiling {
-  claim every reads: Reads {
-    if @allows(reads) { is_under(@rise(reads, from, to), result) }
-  }
+  require from < @days.size and to < @days.size
+  claim @are_linked(from, to)
+  claim if result is some(most) { @most(from, to) == most } else { @most(from, to) is none }
 
+  if from == to { return 0 }
   if from == 0 { return @links[to].from_release }
   if to == 0 { return @links[from].to_release }
   @links[from].to_nearby[to - from + days_in_week]
@@ -74,14 +119,18 @@ fn Totals.ceiling(self, from: Size, to: Size) -> Ceiling {
 // Records that the total rises by at most `most` from one mark to another.
 fn Totals.cap(edit self, from: Size, to: Size, most: i128) {
   claim @days == old @days
-  claim every reads: Reads {
-    if (old self).allows(reads) and (old self).rise(reads, from, to) <= most {
-      succeeds and @allows(reads)
-    }
+  claim fails == (from == to and most < 0)
+  claim if succeeds {
+    @sets(old self, from, to, lower((old self).most(from, to), most))
   }
 
-  if from == to and most < 0 { fail Impossible {} }
+  claim every reads: Reads {
+    (succeeds and @allows(reads))
+      == ((old self).allows(reads) and (old self).rise(reads, from, to) <= most)
+  }
+
   if @ceiling(from, to) is some(known) and known <= most { return }
+  if from == to { fail Impossible {} }
 
   if from == 0 {
     @links[to].from_release = most
@@ -94,8 +143,9 @@ fn Totals.cap(edit self, from: Size, to: Size, most: i128) {
 
 fn Totals.tighten(edit self, from: Size, via: Size, to: Size) {
   claim @days == old @days
-  claim every reads: Reads {
-    if (old self).allows(reads) { succeeds and @allows(reads) }
+  claim every reads: Reads { (succeeds and @allows(reads)) == (old self).allows(reads) }
+  claim if succeeds {
+    @sets(old self, from, to, (old self).most_via(from, via, to))
   }
 
   first = @ceiling(from, via) else return
@@ -113,7 +163,7 @@ fn Totals.mark_at(self, day: Size) -> Size {
 }
 
 fn marked_days(limits: [Limit]) -> List<Size> {
-  claim is_increasing(result)
+  claim result.first() == 0 and is_increasing(result)
   claim every limit in limits { result.has(limit.start) and result.has(limit.end) }
 
   var days: List<Size> = [0]
@@ -125,7 +175,9 @@ fn marked_days(limits: [Limit]) -> List<Size> {
 
 fn Totals.new(limits: [Limit]) -> Totals {
   claim every reads: Reads {
-    if explains(reads, limits) { succeeds and result.allows(reads) }
+    if is_history(reads) {
+      (succeeds and result.allows(reads)) == explains(reads, limits)
+    }
   }
 
   days = marked_days(limits)
@@ -154,9 +206,7 @@ fn neighbor(mark: Size, index: Size) -> Size {
 // Passes what's known of each mark on to its neighbors. Any contradiction shows up in this sweep.
 fn Totals.sweep_forward(edit self) {
   claim @days == old @days
-  claim every reads: Reads {
-    if (old self).allows(reads) { succeeds and @allows(reads) }
-  }
+  claim every reads: Reads { (succeeds and @allows(reads)) == (old self).allows(reads) }
 
   for mark in 1..@days.size {
     count = @neighbor_count(mark)
@@ -169,9 +219,7 @@ fn Totals.sweep_forward(edit self) {
 // Brings what the later figures say back to each mark, from neighbors whose ceilings are final.
 fn Totals.sweep_back(edit self) {
   claim @days == old @days
-  claim every reads: Reads {
-    if (old self).allows(reads) { succeeds and @allows(reads) }
-  }
+  claim every reads: Reads { (succeeds and @allows(reads)) == (old self).allows(reads) }
 
   for mark in reverse 1..@days.size {
     count = @neighbor_count(mark)
@@ -185,7 +233,6 @@ fn Totals.sweep_back(edit self) {
 }
 
 fn Totals.lowest(self, mark: Size) -> i128 {
-  if mark == 0 { return 0 }
   -(@ceiling(mark, 0) else panic("the sweeps give every total a floor"))
 }
 
