@@ -32,6 +32,10 @@ pub spec fn explains(reads: Reads, limits: [Limit]) -> Bool {
   is_history(reads) and every limit in limits { meets(reads, limit) }
 }
 
+pub spec fn can_be_met(limits: [Limit]) -> Bool {
+  any reads: Reads { explains(reads, limits) }
+}
+
 pub proof fn total_never_falls(reads: Reads, earlier: Int, later: Int) {
   about total_before(reads, earlier), total_before(reads, later)
   claim if is_history(reads) and earlier <= later {

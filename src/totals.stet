@@ -8,8 +8,10 @@
 // A limit only links totals that are within a week of each other, or a total and the release. So
 // those are the only pairs to keep, and one sweep in each direction makes every ceiling as low as
 // it can be. This is the algorithm P3C (Planken, de Weerdt and van der Krogt, 2008).
+part proofs/histories
+
 import ./limits {
-  Limit, Reads, days_in_week, explains, is_history, total_before, total_rises_by_reads,
+  Limit, Reads, can_be_met, days_in_week, explains, is_history, total_before, total_rises_by_reads,
 }
 
 // The reads that one day can have had. `high` is none if no figure covers the day.
@@ -84,6 +86,17 @@ spec fn Totals.most_via(self, from: Int, via: Int, to: Int) -> Int? {
   } else {
     @most(from, to)
   }
+}
+
+// Whether the way through `via` can't lower this ceiling any further.
+spec fn Totals.is_tight(self, from: Int, via: Int, to: Int) -> Bool {
+  if @most(from, via) is some(first) and @most(via, to) is some(second) {
+    @most(from, to) is some(direct) and direct <= first + second
+  }
+}
+
+spec fn Totals.never_falls(self) -> Bool {
+  every mark in 1..@days.size { @most(mark, mark - 1) is some(most) and most <= 0 }
 }
 
 // Whether these daily reads stay under every ceiling.
@@ -174,6 +187,7 @@ fn marked_days(limits: [Limit]) -> List<Size> {
 }
 
 fn Totals.new(limits: [Limit]) -> Totals {
+  claim if succeeds { result.never_falls() }
   claim every reads: Reads {
     if is_history(reads) {
       (succeeds and result.allows(reads)) == explains(reads, limits)
@@ -203,16 +217,68 @@ fn neighbor(mark: Size, index: Size) -> Size {
   if index == 0 { 0 } else { mark + index }
 }
 
+spec fn Totals.is_neighbor(self, mark: Int, other: Int) -> Bool {
+  @are_linked(mark, other) and (other == 0 or other > mark)
+}
+
+// Lowers the ceilings between a mark's neighbors by way of that mark.
+fn Totals.pass_on(edit self, mark: Size) {
+  require 0 < mark < @days.size
+  claim @days == old @days
+  claim every reads: Reads { (succeeds and @allows(reads)) == (old self).allows(reads) }
+  claim if succeeds { @has_passed_on(old self, mark, @days.size, 0) }
+
+  count = @neighbor_count(mark)
+  for i in 0..count {
+    invariant @has_passed_on(old self, mark, neighbor(mark, i), 0)
+
+    for j in 0..count {
+      invariant @has_passed_on(old self, mark, neighbor(mark, i), neighbor(mark, j))
+
+      @tighten(neighbor(mark, i), mark, neighbor(mark, j))
+    }
+  }
+}
+
+// Whether the totals are `earlier`, with the pairs of neighbors that come before (from, to)
+// lowered.
+spec fn Totals.has_passed_on(self, earlier: Totals, mark: Int, from: Int, to: Int) -> Bool {
+  every a in 0..@days.size {
+    every b in 0..@days.size {
+      @most(a, b)
+        == if @is_neighbor(mark, a)
+            and @is_neighbor(mark, b)
+            and (a < from or a == from and b < to) {
+              earlier.most_via(a, mark, b)
+            } else {
+              earlier.most(a, b)
+            }
+    }
+  }
+}
+
+// Whether no mark before `end` is a shortcut between two of its neighbors.
+spec fn Totals.is_passed_on(self, end: Int) -> Bool {
+  every mark in 1..end {
+    every a in 0..@days.size {
+      every b in 0..@days.size {
+        if @is_neighbor(mark, a) and @is_neighbor(mark, b) { @is_tight(a, mark, b) }
+      }
+    }
+  }
+}
+
 // Passes what's known of each mark on to its neighbors. Any contradiction shows up in this sweep.
 fn Totals.sweep_forward(edit self) {
   claim @days == old @days
   claim every reads: Reads { (succeeds and @allows(reads)) == (old self).allows(reads) }
+  claim if succeeds and (old self).never_falls() { @never_falls() }
+  claim if succeeds { @is_passed_on(@days.size) }
 
   for mark in 1..@days.size {
-    count = @neighbor_count(mark)
-    for i in 0..count {
-      for j in 0..count { @tighten(neighbor(mark, i), mark, neighbor(mark, j)) }
-    }
+    invariant @is_passed_on(mark)
+
+    @pass_on(mark)
   }
 }
 
@@ -292,11 +358,10 @@ pub fn daily_ranges(limits: [Limit], day_count: Size) -> List<Range>? {
 }
 
 pub fn is_contradictory(limits: [Limit]) -> Bool {
-  claim if result {
-    every reads: Reads { not explains(reads, limits) }
-  }
+  claim result == not can_be_met(limits)
 
   var totals = Totals(limits) catch Impossible(_) { return true }
   totals.sweep_forward() catch Impossible(_) { return true }
+  proof totals.has_history()
   false
 }

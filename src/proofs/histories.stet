@@ -1,0 +1,146 @@
+// Builds a history from swept totals, to show that one exists. None of this runs.
+//
+// The marks are given running totals one at a time. Each mark that has one already puts a floor and
+// a ceiling on the next, and the sweeps have made sure that no such floor is above such a ceiling.
+part of totals
+
+// Whether the totals that are chosen so far, one for each mark at most, stay under every ceiling.
+spec fn Totals.fits(self, chosen: [Int?]) -> Bool {
+  chosen.size == @days.size and every a in 0..@days.size {
+    every b in 0..@days.size {
+      if chosen[a] is some(from) and chosen[b] is some(to) { is_under(to - from, @most(a, b)) }
+    }
+  }
+}
+
+// Whether the way through this mark is no shortcut between two marks that have totals.
+spec fn Totals.has_room(self, chosen: [Int?], mark: Int) -> Bool {
+  0 <= mark < chosen.size and chosen[mark] is none and every a in 0..chosen.size {
+    every b in 0..chosen.size {
+      if chosen[a] is not none and chosen[b] is not none { @is_tight(a, mark, b) }
+    }
+  }
+}
+
+// A total for this mark that suits those of the first `count` marks.
+spec fn Totals.total_for(self, chosen: [Int?], mark: Int, count: Int) -> Int {
+  require @fits(chosen) and @has_room(chosen, mark) and 0 <= count <= chosen.size
+  decreases count
+  claim every a in 0..count {
+    if chosen[a] is some(total) {
+      is_under(result - total, @most(a, mark)) and is_under(total - result, @most(mark, a))
+    }
+  }
+
+  if count == 0 { return 0 }
+  so_far = @total_for(chosen, mark, count - 1)
+  total = chosen[count - 1] else return so_far
+  if @most(count - 1, mark) is some(most) and so_far > total + most { return total + most }
+  if @most(mark, count - 1) is some(most) and so_far < total - most { return total - most }
+  so_far
+}
+
+spec fn Totals.choose(self, chosen: [Int?], mark: Int) -> List<Int?> {
+  opaque
+
+  require @fits(chosen) and @has_room(chosen, mark)
+  claim @fits(result) and result[mark] is not none
+  claim every a in 0..chosen.size { a == mark or result[a] == chosen[a] }
+
+  chosen.with_item_at(mark, @total_for(chosen, mark, chosen.size))
+}
+
+// Chooses totals for this mark and the earlier ones, down to the release.
+spec fn Totals.choose_down(self, chosen: [Int?], mark: Int) -> List<Int?> {
+  require @fits(chosen) and @is_passed_on(@days.size) and 0 <= mark < chosen.size
+  require every a in 1..mark + 1 { chosen[a] is none }
+  decreases mark
+  claim @fits(result)
+  claim every a in 0..chosen.size {
+    if 1 <= a <= mark { result[a] is not none } else { result[a] == chosen[a] }
+  }
+
+  if mark == 0 { chosen } else { @choose_down(@choose(chosen, mark), mark - 1) }
+}
+
+// The last mark that's at or before the start of this day.
+spec fn last_mark(days: [Size], day: Int) -> Int {
+  require days.first() == 0 and day >= 0
+  decreases days.size
+  claim 0 <= result < days.size and days[result] <= day
+  claim every later in result + 1..days.size { day < days[later] }
+
+  if days[days.size - 1] <= day { days.size - 1 } else { last_mark(days[..days.size - 1], day) }
+}
+
+// The history that has these running totals as each day begins.
+spec fn reads_between(running: [Int]) -> Reads {
+  require running.size > 0
+  decreases running.size
+  claim result.daily.size == running.size - 1
+  claim every day in 0..running.size - 1 { result.on(day) == running[day + 1] - running[day] }
+  claim every day in 0..running.size { total_before(result, day) == running[day] - running[0] }
+
+  last = running.size - 1
+  if last == 0 { return Reads { daily: [] } }
+  Reads { daily: reads_between(running[..last]).daily + [running[last] - running[last - 1]] }
+}
+
+spec fn Totals.is_complete(self, chosen: [Int?]) -> Bool {
+  @fits(chosen) and every total in chosen { total is not none }
+}
+
+spec fn total_at(chosen: [Int?], mark: Int) -> Int {
+  if chosen.get(mark) is some(some(total)) { total } else { 0 }
+}
+
+// Whether these running totals, one for each day, never fall, and pass through those of the marks.
+spec fn Totals.joins(self, chosen: [Int?], running: [Int]) -> Bool {
+  running.size > 0
+    and (every day in 1..running.size { running[day - 1] <= running[day] })
+    and every mark, day in @days {
+      day < running.size and running[day] == total_at(chosen, mark)
+    }
+}
+
+proof fn Totals.allows_joined(self, chosen: [Int?], running: [Int]) {
+  require @is_complete(chosen) and @joins(chosen, running)
+  claim is_history(reads_between(running)) and @allows(reads_between(running))
+
+  reads = reads_between(running)
+  prove every day in 0..reads.daily.size { reads.daily[day] >= 0 } by {
+    prove reads.on(day) == running[day + 1] - running[day]
+  }
+
+  prove every a in 0..@days.size {
+    every b in 0..@days.size {
+      @rise(reads, a, b) == total_at(chosen, b) - total_at(chosen, a)
+    }
+  }
+}
+
+// The running totals up to day `end`, if all reads come on the last day before a mark.
+spec fn Totals.steps(self, chosen: [Int?], end: Int) -> List<Int> {
+  opaque
+
+  require @is_complete(chosen) and @never_falls() and end >= @days[@days.size - 1]
+  claim result.size == end + 1 and @joins(chosen, result)
+  claim every day in 0..end + 1 { result[day] == total_at(chosen, last_mark(@days, day)) }
+
+  prove every day in 1..end + 1 { 0 <= last_mark(@days, day) - last_mark(@days, day - 1) <= 1 }
+
+  prove every mark in 1..@days.size { total_at(chosen, mark - 1) <= total_at(chosen, mark) }
+  prove every mark, day in @days { day <= end and last_mark(@days, day) == mark }
+
+  List.filled_by(end + 1, day => total_at(chosen, last_mark(@days, max(day, 0))))
+}
+
+// After the forward sweep alone, some history stays under every ceiling.
+proof fn Totals.has_history(self) {
+  require @never_falls() and @is_passed_on(@days.size)
+  claim any reads: Reads { is_history(reads) and @allows(reads) }
+
+  release_only = List.filled_by(@days.size, mark => if mark == 0 { some(0) } else { none })
+  chosen = @choose_down(release_only, @days.size - 1)
+  @allows_joined(chosen, @steps(chosen, @days[@days.size - 1]))
+}
