@@ -8,7 +8,7 @@
 // A limit only links totals that are within a week of each other, or a total and the release. So
 // those are the only pairs to keep, and one sweep in each direction makes every ceiling as low as
 // it can be. This is the algorithm P3C (Planken, de Weerdt and van der Krogt, 2008).
-part proofs/histories
+part proofs/histories, proofs/sweeps
 
 import ./limits {
   Limit, Reads, can_be_met, days_in_week, explains, is_history, total_before, total_rises_by_reads,
@@ -79,39 +79,10 @@ spec fn lower(a: Int?, b: Int?) -> Int? {
   if b is some(most) and is_under(most, a) { b } else { a }
 }
 
-// The ceiling from one mark to another, once it has been lowered by way of a third.
-spec fn Totals.most_via(self, from: Int, via: Int, to: Int) -> Int? {
-  if @most(from, via) is some(first) and @most(via, to) is some(second) {
-    lower(@most(from, to), first + second)
-  } else {
-    @most(from, to)
-  }
-}
-
-// Whether the way through `via` can't lower this ceiling any further.
-spec fn Totals.is_tight(self, from: Int, via: Int, to: Int) -> Bool {
-  if @most(from, via) is some(first) and @most(via, to) is some(second) {
-    @most(from, to) is some(direct) and direct <= first + second
-  }
-}
-
-spec fn Totals.never_falls(self) -> Bool {
-  every mark in 1..@days.size { @most(mark, mark - 1) is some(most) and most <= 0 }
-}
-
 // Whether these daily reads stay under every ceiling.
 spec fn Totals.allows(self, reads: Reads) -> Bool {
   every a in 0..@days.size {
     every b in 0..@days.size { is_under(@rise(reads, a, b), @most(a, b)) }
-  }
-}
-
-// Whether the totals are `earlier`, but for the ceiling from one mark to another.
-spec fn Totals.sets(self, earlier: Totals, from: Int, to: Int, ceiling: Int?) -> Bool {
-  every a in 0..@days.size {
-    every b in 0..@days.size {
-      @most(a, b) == if a == from and b == to { ceiling } else { earlier.most(a, b) }
-    }
   }
 }
 
@@ -217,10 +188,6 @@ fn neighbor(mark: Size, index: Size) -> Size {
   if index == 0 { 0 } else { mark + index }
 }
 
-spec fn Totals.is_neighbor(self, mark: Int, other: Int) -> Bool {
-  @are_linked(mark, other) and (other == 0 or other > mark)
-}
-
 // Lowers the ceilings between a mark's neighbors by way of that mark.
 fn Totals.pass_on(edit self, mark: Size) {
   require 0 < mark < @days.size
@@ -240,34 +207,6 @@ fn Totals.pass_on(edit self, mark: Size) {
   }
 }
 
-// Whether the totals are `earlier`, with the pairs of neighbors that come before (from, to)
-// lowered.
-spec fn Totals.has_passed_on(self, earlier: Totals, mark: Int, from: Int, to: Int) -> Bool {
-  every a in 0..@days.size {
-    every b in 0..@days.size {
-      @most(a, b)
-        == if @is_neighbor(mark, a)
-            and @is_neighbor(mark, b)
-            and (a < from or a == from and b < to) {
-              earlier.most_via(a, mark, b)
-            } else {
-              earlier.most(a, b)
-            }
-    }
-  }
-}
-
-// Whether no mark before `end` is a shortcut between two of its neighbors.
-spec fn Totals.is_passed_on(self, end: Int) -> Bool {
-  every mark in 1..end {
-    every a in 0..@days.size {
-      every b in 0..@days.size {
-        if @is_neighbor(mark, a) and @is_neighbor(mark, b) { @is_tight(a, mark, b) }
-      }
-    }
-  }
-}
-
 // Passes what's known of each mark on to its neighbors. Any contradiction shows up in this sweep.
 fn Totals.sweep_forward(edit self) {
   claim @days == old @days
@@ -282,19 +221,41 @@ fn Totals.sweep_forward(edit self) {
   }
 }
 
-// Brings what the later figures say back to each mark, from neighbors whose ceilings are final.
-fn Totals.sweep_back(edit self) {
+// Lowers the ceilings between a mark and each of its neighbors by way of one of them.
+fn Totals.pull_through(edit self, mark: Size, via: Size) {
+  proved require mark > 0 and @is_neighbor(mark, via)
   claim @days == old @days
   claim every reads: Reads { (succeeds and @allows(reads)) == (old self).allows(reads) }
+  claim if succeeds { @has_pulled(old self, mark, via, @days.size) }
+
+  for j in 0..@neighbor_count(mark) {
+    invariant @has_pulled(old self, mark, via, neighbor(mark, j))
+
+    @tighten(mark, via, neighbor(mark, j))
+    @tighten(neighbor(mark, j), via, mark)
+  }
+}
+
+// Brings what the later figures say back to each mark, from neighbors whose ceilings are final.
+fn Totals.sweep_back(edit self) {
+  proved require @never_falls() and @is_passed_on(@days.size)
+  claim @days == old @days
+  claim every reads: Reads { (succeeds and @allows(reads)) == (old self).allows(reads) }
+  claim if succeeds { @never_falls() and @is_final(1) }
 
   for mark in reverse 1..@days.size {
-    count = @neighbor_count(mark)
-    for i in 0..count {
-      for j in 0..count {
-        @tighten(mark, neighbor(mark, i), neighbor(mark, j))
-        @tighten(neighbor(mark, j), neighbor(mark, i), mark)
-      }
+    invariant @never_falls() and @is_passed_on(@days.size) and @is_final(mark)
+
+    for i in 0..@neighbor_count(mark) {
+      invariant @never_falls() and @is_passed_on(@days.size) and @is_final(mark + 1)
+      invariant @is_pulled(mark, neighbor(mark, i))
+
+      spec earlier = self
+      @pull_through(mark, neighbor(mark, i))
+      proof @pull_keeps_progress(earlier, mark, neighbor(mark, i))
     }
+
+    proof @pulled_is_final(mark)
   }
 }
 
