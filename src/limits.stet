@@ -36,6 +36,11 @@ pub spec fn can_be_met(limits: [Limit]) -> Bool {
   any reads: Reads { explains(reads, limits) }
 }
 
+// Whether the limits leave it open that this day had `count` reads.
+pub spec fn can_have(limits: [Limit], day: Int, count: Int) -> Bool {
+  any reads: Reads { explains(reads, limits) and reads.on(day) == count }
+}
+
 pub proof fn total_never_falls(reads: Reads, earlier: Int, later: Int) {
   about total_before(reads, earlier), total_before(reads, later)
   claim if is_history(reads) and earlier <= later {

@@ -11,7 +11,8 @@
 part proofs/histories, proofs/sweeps
 
 import ./limits {
-  Limit, Reads, can_be_met, days_in_week, explains, is_history, total_before, total_rises_by_reads,
+  Limit, Reads, can_be_met, can_have, days_in_week, explains, is_history, total_before,
+  total_rises_by_reads,
 }
 
 // The reads that one day can have had. `high` is none if no figure covers the day.
@@ -274,6 +275,17 @@ fn Totals.lowest_meet(self, limits: [Limit]) -> Bool {
 }
 
 fn Totals.range_on(self, day: Size) -> Range {
+  proved require @never_falls() and @is_final(1)
+  claim every count: Int {
+    if result.holds(count) {
+      any reads: Reads {
+        is_history(reads) and @allows(reads) and reads.on(day) == count
+      }
+    }
+  } by {
+    @reaches(last_mark(@days, day), day, count)
+  }
+
   claim every reads: Reads {
     if is_history(reads) and @allows(reads) { result.holds(reads.on(day)) }
   }
@@ -285,6 +297,7 @@ fn Totals.range_on(self, day: Size) -> Range {
   }
 
   mark = @mark_at(day)
+  prove mark == last_mark(@days, day)
   if mark + 1 == @days.size { return Range { low: 0, high: none } }
 
   // If several days lie between two marks, any one of them may have had all of the reads, or none.
@@ -298,6 +311,7 @@ fn Totals.range_on(self, day: Size) -> Range {
 
 // Returns the range of each of the first `day_count` days, or none if the limits contradict.
 pub fn daily_ranges(limits: [Limit], day_count: Size) -> List<Range>? {
+  claim (result is not none) == can_be_met(limits)
   claim if result is some(ranges) { ranges.size == day_count }
 
   // No range leaves out a history that the limits allow, so a single number is a forced one.
@@ -307,9 +321,19 @@ pub fn daily_ranges(limits: [Limit], day_count: Size) -> List<Range>? {
     }
   }
 
+  // Each count in a range is the day's in one of those histories, so a forced day gets its number.
+  claim if result is some(ranges) {
+    every day, range in ranges {
+      every count: Int {
+        if range.holds(count) { can_have(limits, day, count) }
+      }
+    }
+  }
+
   {
     var totals = Totals(limits)
     totals.sweep_forward()
+    proof totals.has_history()
     totals.sweep_back()
     if not totals.lowest_meet(limits) { panic("the sweeps missed a contradiction") }
     List.filled_by(day_count, day => totals.range_on(day))

@@ -73,6 +73,11 @@ spec fn last_mark(days: [Size], day: Int) -> Int {
   if days[days.size - 1] <= day { days.size - 1 } else { last_mark(days[..days.size - 1], day) }
 }
 
+proof fn days_in_order(days: [Size], earlier: Int, later: Int) {
+  require is_increasing(days)
+  claim if 0 <= earlier <= later < days.size { days[earlier] <= days[later] }
+}
+
 // The history that has these running totals as each day begins.
 spec fn reads_between(running: [Int]) -> Reads {
   require running.size > 0
@@ -135,12 +140,117 @@ spec fn Totals.steps(self, chosen: [Int?], end: Int) -> List<Int> {
   List.filled_by(end + 1, day => total_at(chosen, last_mark(@days, max(day, 0))))
 }
 
+spec fn Totals.choose_all(self) -> List<Int?> {
+  opaque
+
+  require @is_passed_on(@days.size)
+  claim @is_complete(result)
+
+  release_only = List.filled_by(@days.size, mark => if mark == 0 { some(0) } else { none })
+  @choose_down(release_only, @days.size - 1)
+}
+
 // After the forward sweep alone, some history stays under every ceiling.
 proof fn Totals.has_history(self) {
   require @never_falls() and @is_passed_on(@days.size)
   claim any reads: Reads { is_history(reads) and @allows(reads) }
 
-  release_only = List.filled_by(@days.size, mark => if mark == 0 { some(0) } else { none })
-  chosen = @choose_down(release_only, @days.size - 1)
+  chosen = @choose_all()
   @allows_joined(chosen, @steps(chosen, @days[@days.size - 1]))
+}
+
+// Chooses totals for this mark and the later ones.
+spec fn Totals.choose_up(self, chosen: [Int?], mark: Int) -> List<Int?> {
+  require @fits(chosen) and @is_final(1) and 0 < mark <= chosen.size
+  require every a in 0..chosen.size { (chosen[a] is none) == (a >= mark) }
+  decreases chosen.size - mark
+  claim @is_complete(result)
+  claim every a in 0..mark { result[a] == chosen[a] }
+
+  if mark == chosen.size { chosen } else { @choose_up(@choose(chosen, mark), mark + 1) }
+}
+
+// Totals for all of the marks, which go up by `rise` from this mark to the next.
+spec fn Totals.choose_around(self, mark: Int, rise: Int) -> List<Int?> {
+  opaque
+
+  require @is_final(1) and 0 <= mark < @days.size - 1
+  require is_under(rise, @most(mark, mark + 1)) and is_under(-rise, @most(mark + 1, mark))
+  claim @is_complete(result) and total_at(result, mark + 1) == total_at(result, mark) + rise
+
+  pair = List.filled_by(@days.size, at => if at == mark {
+    some(0)
+  } else if at == mark + 1 {
+    some(rise)
+  } else {
+    none
+  })
+
+  prove @fits(pair)
+  prove @is_passed_on(@days.size)
+  earlier = if mark == 0 { pair } else { @choose_down(@choose(pair, 0), mark - 1) }
+  @choose_up(earlier, mark + 2)
+}
+
+// Changes the running totals between two marks, so that `day` has `count` of the reads there.
+proof fn Totals.can_share(self, chosen: [Int?], day: Int, count: Int) {
+  require @is_complete(chosen) and @never_falls() and day >= 0 and count >= 0
+  require @has_rise_for(chosen, day, count)
+  claim any reads: Reads {
+    is_history(reads) and @allows(reads) and reads.on(day) == count
+  }
+
+  mark = last_mark(@days, day)
+  steps = @steps(chosen, max(@days[@days.size - 1], day + 1))
+  is_last = mark + 1 < @days.size and @days[mark + 1] == day + 1
+  at_start = if is_last { total_at(chosen, mark + 1) - count } else { total_at(chosen, mark) }
+  running = List.filled_by(steps.size, other => {
+    if other <= @days[mark] or mark + 1 < @days.size and other >= @days[mark + 1] {
+      steps.get(other) else 0
+    } else if other <= day {
+      at_start
+    } else {
+      at_start + count
+    }
+  })
+
+  prove steps[@days[mark]] == total_at(chosen, mark)
+  prove if mark + 1 < @days.size { steps[@days[mark + 1]] == total_at(chosen, mark + 1) }
+  prove running[day] == at_start and running[day + 1] == at_start + count
+  prove every other in 1..running.size { running[other - 1] <= running[other] }
+  prove every at, marked in @days { running[marked] == total_at(chosen, at) } by {
+    days_in_order(@days, at, mark)
+    days_in_order(@days, mark + 1, at)
+  }
+
+  @allows_joined(chosen, running)
+  prove reads_between(running).on(day) == count
+}
+
+// Whether the total rises enough around this day for it to have `count` reads, and by no more if
+// there's no other day to take the rest.
+spec fn Totals.has_rise_for(self, chosen: [Int?], day: Int, count: Int) -> Bool {
+  mark = last_mark(@days, max(day, 0))
+  if mark + 1 == @days.size { return true }
+  rise = total_at(chosen, mark + 1) - total_at(chosen, mark)
+  if @days[mark + 1] - @days[mark] == 1 { count == rise } else { count <= rise }
+}
+
+// After both sweeps, a day can have any count that the ceilings on either side of it leave open.
+proof fn Totals.reaches(self, mark: Int, day: Int, count: Int) {
+  require @never_falls() and @is_final(1) and day >= 0 and count >= 0
+  require mark == last_mark(@days, day) and is_under(count, @most(mark, mark + 1))
+  require if @days.get(mark + 1) == @days[mark] + 1 { is_under(-count, @most(mark + 1, mark)) }
+  claim any reads: Reads {
+    is_history(reads) and @allows(reads) and reads.on(day) == count
+  }
+
+  if mark + 1 == @days.size {
+    prove @is_passed_on(@days.size)
+    @can_share(@choose_all(), day, count)
+  } else {
+    least = -(@most(mark + 1, mark) else 0)
+    prove @is_tight(mark, mark + 1, mark)
+    @can_share(@choose_around(mark, max(count, least)), day, count)
+  }
 }
