@@ -25,7 +25,7 @@ test "a limit that's impossible by itself takes no other with it" {
 
 const day_count = 24
 
-fn can_be_met(limits: [Limit]) -> Bool { model.ranges_by_all_pairs(limits, day_count) is not none }
+fn agree(limits: [Limit]) -> Bool { model.ranges_by_all_pairs(limits, day_count) is not none }
 
 test "each contradiction is real and has no bystander, and what's left is disputed by nothing" {
   var rng = random.new(3), found = 0
@@ -37,20 +37,20 @@ test "each contradiction is real and has no bystander, and what's left is disput
 
     for positions in sifted.contradictions {
       group = positions.map(position => limits[position])
-      expect not can_be_met(group)
-      for at in 0..group.size { expect can_be_met(group[..at] + group[at + 1..]) }
+      expect not agree(group)
+      for at in 0..group.size { expect agree(group[..at] + group[at + 1..]) }
     }
 
     var unnamed = List<Limit>()
     for position, limit in limits {
       if not sifted.contradictions.any(positions => positions.has(position)) {
         unnamed.push(limit)
-      } else if can_be_met([limit]) {
-        expect can_be_met(sifted.undisputed + [limit])
+      } else if agree([limit]) {
+        expect agree(sifted.undisputed + [limit])
       }
     }
 
-    expect sifted.undisputed == unnamed and can_be_met(unnamed)
+    expect sifted.undisputed == unnamed and agree(unnamed)
   }
 
   expect found > 300
