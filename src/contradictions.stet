@@ -1,7 +1,7 @@
 // Finds the limits that contradict one another, without deciding which of them is wrong.
 part proofs/conflicts
 
-import ./limits { Limit, Reads, can_be_met, is_history, meets }
+import ./limits { Limit, Reads, can_be_met, explains, is_history, meets }
 import ./totals
 
 pub data Sifted {
@@ -162,6 +162,11 @@ pub fn sift(limits: [Limit]) -> Sifted {
     }
   }
 
+  // No named limit has a rival left, unless it's impossible by itself.
+  claim every limit in limits {
+    if can_be_met([limit]) { can_be_met(result.undisputed + [limit]) }
+  }
+
   entries = List.filled_by(limits.size, position => Entry { position, limit: limits[position] })
   var groups = List<List<Entry>>()
   prove satisfies(Reads { daily: [] }, [])
@@ -170,14 +175,31 @@ pub fn sift(limits: [Limit]) -> Sifted {
   // A limit that was removed may be the true one, so whatever else it contradicts is disputed too.
   // Otherwise the last of three rival figures would win, just because the other two were paired.
   plausible = groups.flat_map(group => group).filter(entry => not conflict([entry]))
-  for disputed in plausible {
+  spec first_rest = rest
+  prove every entry in entries {
+    first_rest.has(entry) or plausible.has(entry) or is_impossible([entry])
+  }
+
+  for at, disputed in plausible {
+    invariant every entry in rest { first_rest.has(entry) }
+    invariant every entry in plausible[..at] { not is_impossible([entry] + rest) }
     invariant is_sifted(entries, rest, groups)
     invariant every entry in plausible { is_named(groups, entry) and entries.has(entry) }
 
     prove not is_impossible([disputed])
     prove is_needed(disputed, [disputed] + rest)
+    spec before = rest
     rest = settle([disputed], rest, edit groups)
+    prove every entry in plausible[..at] { not is_impossible([entry] + rest) } by {
+      fewer_are_possible([entry] + rest, [entry] + before)
+    }
   }
+
+  prove every entry in first_rest { not is_impossible([entry] + rest) } by {
+    fewer_are_possible([entry] + rest, first_rest)
+  }
+
+  prove every entry in entries { is_impossible([entry]) or not is_impossible([entry] + rest) }
 
   sifted = Sifted {
     contradictions: groups.map(positions_of).sorted(),
@@ -205,6 +227,12 @@ pub fn sift(limits: [Limit]) -> Sifted {
 
   prove every entry in rest {
     limits[entry.position] == entry.limit and not sifted.names(entry.position)
+  }
+
+  prove every at, limit in limits {
+    if can_be_met([limit]) { can_be_met(sifted.undisputed + [limit]) }
+  } by {
+    still_possible(entries[at], rest, sifted.undisputed)
   }
 
   sifted

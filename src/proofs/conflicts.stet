@@ -1,6 +1,22 @@
 // Facts about groups of entries that conflict, for the proofs of `settle` and `sift`.
 part of contradictions
 
+proof fn fewer_are_possible(fewer: [Entry], entries: [Entry]) {
+  require not is_impossible(entries) and every entry in fewer { entries.has(entry) }
+  claim not is_impossible(fewer)
+}
+
+proof fn still_possible(entry: Entry, rest: [Entry], limits: [Limit]) {
+  require limits == rest.map(other => other.limit)
+  require is_impossible([entry]) or not is_impossible([entry] + rest)
+  claim if can_be_met([entry.limit]) { can_be_met(limits + [entry.limit]) }
+
+  prove every reads: Reads { satisfies(reads, [entry]) == explains(reads, [entry.limit]) }
+  prove every reads: Reads {
+    if satisfies(reads, [entry] + rest) { explains(reads, limits + [entry.limit]) }
+  }
+}
+
 proof fn needed_among_fewer(needed: Entry, fewer: [Entry], entries: [Entry]) {
   require is_needed(needed, entries) and every entry in fewer { entries.has(entry) }
   claim is_needed(needed, fewer)
