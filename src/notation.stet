@@ -53,6 +53,8 @@ pub spec fn Written.value(self) -> Int { @digits() * @last_place() }
 
 // The place of a number's last digit that isn't zero, which is 100 for 12,300, and 1 for 0.
 pub spec fn last_nonzero_place(number: Int) -> Int {
+  claim result >= 1
+
   if number > 0 and number % 10 == 0 { 10 * last_nonzero_place(number / 10) } else { 1 }
 }
 

@@ -192,3 +192,16 @@ pub fn Rounding.counts_shown_as(self, text: Str) -> Counts? {
   displayed = try parse(text.trim(), @has_significant_zeros)
   displayed.counts(@direction)
 }
+
+// The defaults never rule out a true count, whichever way the partner really rounds.
+pub proof fn defaults_assume_least(real: Rounding, count: Int, text: [u8]) {
+  claim if real.can_show(count, text) { Rounding {}.can_show(count, text) }
+
+  prove every written: Written {
+    if written.spells(text.trim()) {
+      written.step(real.has_significant_zeros) <= written.step(false)
+    }
+  } by {
+    prove written.last_place() >= 0
+  }
+}

@@ -1,3 +1,5 @@
+import random
+
 fn counts(text: Str, direction: Direction, has_significant_zeros: Bool = false) -> (Int, Int)? {
   found = try Rounding { direction, has_significant_zeros }.counts_shown_as(text)
   (found.low, found.high)
@@ -44,6 +46,10 @@ test "anything else is refused" {
     ",123",
     "1.2.3K",
     "1.2,3M",
+    "1,234,",
+    "1234,567",
+    "1,2345",
+    "1 234",
     "1.2345K",
     "1K+",
     "1.2만",
@@ -65,6 +71,40 @@ test "a count is among those that its display stands for" (count: u32, direction
   for assumed in [direction, :unknown] {
     (low, high) = counts("{hundreds / 10}.{hundreds % 10}K", assumed) else panic("it's a count")
     expect low <= reads <= high
+  }
+}
+
+// How a partner would display a count, with `places` digits after the point.
+fn display(count: Int, direction: Direction, suffix: Str, places: Int, has_commas: Bool) -> Text {
+  scale = Int(10).pow(places)
+  step = Int(1000).pow(["", "K", "M", "B"].find(suffix) else panic("it's a suffix")) / scale
+  digits = match direction {
+    :down => count / step
+    :up => count.ceil_div(step)
+    :nearest | :unknown => (count + step / 2) / step
+  }
+
+  whole = if has_commas { (digits / scale).with_commas() } else { "{digits / scale}" }
+  if places == 0 { whole + suffix } else { "{whole}.{(digits % scale).zero_pad(places)}{suffix}" }
+}
+
+test "a display stands for the counts that give it, in every style" (seed: u32) {
+  var rng = random.new(seed)
+  count = rng.below(10_000) * Int(10).pow(rng.below(10)) + rng.below(3)
+  for (suffix, places) in [("", 0), ("K", 0), ("K", 1), ("K", 3), ("M", 0), ("M", 2), ("B", 1)] {
+    has_commas = rng.below(2) == 0
+    for direction in [Direction.down, :up, :nearest] {
+      text = display(count, direction, suffix, places, has_commas)
+      (least, most) = counts(text, :unknown) else panic("it's a count")
+      (low, high) = counts(text, direction, has_significant_zeros: true) else panic("it's a count")
+      expect least <= low <= count <= high <= most
+
+      // A count that's exactly halfway may have gone down, though `display` takes it up.
+      highest = if direction == :nearest and low < high { high - 1 } else { high }
+      expect [low, highest].all(end => display(end, direction, suffix, places, has_commas) == text)
+      expect display(highest + 1, direction, suffix, places, has_commas) != text
+      expect low == 0 or display(low - 1, direction, suffix, places, has_commas) != text
+    }
   }
 }
 
