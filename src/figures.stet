@@ -1,8 +1,10 @@
 // What the partner has published about an episode, and which of it still stands.
+part proofs/calendar
+
 import json { Json }
 import time { Date }
-import ./limits { Limit, days_in_week }
-import ./rounding { Rounding }
+import ./limits { Limit, Reads, days_in_week, is_history, meets, total_before }
+import ./rounding { Count, Rounding }
 
 // The reads as of the end of `date`. A date may be missing from a history, or be stated many times.
 pub data Statement<T> { date: Date, published: Moment, reads: T }
@@ -26,6 +28,38 @@ pub BadFigure is Shown {
       :not_a_count(date, shown) => "can't read the lifetime count for {date}: {json.quote(shown)}"
       :premature(kind, date) => "the {kind.title} for {date} was published before that day ended"
     }
+  }
+}
+
+// The reads from one date to another, both included. Dates are counted from 1970 here, and one
+// before the release has no reads.
+spec fn reads_during(reads: Reads, released: Date, first: Int, last: Int) -> Int {
+  range_list(first, last + 1).sum(date => reads.on(date - released.day_number()))
+}
+
+// The reads on a date and the six before it.
+spec fn week_total(reads: Reads, released: Date, date: Date) -> Int {
+  reads_during(reads, released, date.day_number() - 6, date.day_number())
+}
+
+// The reads from the release to the end of a date.
+spec fn lifetime_total(reads: Reads, released: Date, date: Date) -> Int {
+  reads_during(reads, released, released.day_number(), date.day_number())
+}
+
+// Whether what the figure shows is true of these reads. This doesn't look at its limit.
+pub spec fn Figure.is_true_of(self, reads: Reads, released: Date, rounding: Rounding) -> Bool {
+  match @kind {
+    :weekly => parsed_int(@shown) == week_total(reads, released, @date)
+    :lifetime => rounding.can_show(lifetime_total(reads, released, @date), @shown)
+  }
+}
+
+// Whether its limit says just what it shows, and covers days up to its date. It covers none if
+// that's before the release.
+pub spec fn Figure.has_right_limit(self, released: Date, rounding: Rounding) -> Bool {
+  @limit.end == max(@date.day_number() - released.day_number() + 1, 0) and every reads: Reads {
+    meets(reads, @limit) == @is_true_of(reads, released, rounding)
   }
 }
 
@@ -66,28 +100,60 @@ fn Figure.is_premature(self) -> Bool {
 fn days_out(released: Date, date: Date) -> Size { max(time.days_between(released, date) + 1, 0) }
 
 fn weekly_figure(released: Date, statement: Statement<Int>) -> Figure {
+  claim every rounding: Rounding { result.has_right_limit(released, rounding) }
+
   Statement { date, published, reads } = statement
   end = days_out(released, date)
   limit = Limit { start: max(end - days_in_week, 0), end, low: reads, high: reads }
+  prove every daily: Reads {
+    meets(daily, limit) == (week_total(daily, released, date) == reads)
+  } by {
+    during_is_rise(daily, released, date.day_number() - 6, date.day_number())
+  }
+
+  prove parsed_int("{reads}") == reads
   Figure { kind: :weekly, date, published, shown: "{reads}", limit }
 }
 
 fn lifetime_figure(released: Date, statement: Statement<Text>, rounding: Rounding) -> Figure {
+  claim succeeds == rounding.can_read(statement.reads)
+  claim if succeeds { result.has_right_limit(released, rounding) }
+
   Statement { date, published, reads } = statement
   counts = rounding.counts_shown_as(reads) else fail BadFigure.not_a_count(date, reads)
   limit = Limit { start: 0, end: days_out(released, date), low: counts.low, high: counts.high }
+  prove every daily: Reads {
+    meets(daily, limit) == rounding.can_show(lifetime_total(daily, released, date), reads)
+  } by {
+    during_is_rise(daily, released, released.day_number(), date.day_number())
+    count = Count { reads: lifetime_total(daily, released, date) }
+    prove (counts.low <= count.reads <= counts.high) == rounding.can_show(count.reads, reads)
+  }
+
   Figure { kind: :lifetime, date, published, shown: reads, limit }
+}
+
+// Sorts the figures, and drops any repeats.
+fn in_date_order(take figures: List<Figure>) -> List<Figure> {
+  claim every figure in result { (old figures).has(figure) }
+  claim every figure in old figures { result.has(figure) }
+
+  figures.sort_by(figure => (figure.date, Int(figure.kind), figure.shown[..]))
+  figures.dedup()
+  figures
 }
 
 // Returns the figures that stand, in order of their dates.
 pub fn History.figures(self, rounding: Rounding) -> List<Figure> {
-  var figures = standing(@weekly).map(statement => weekly_figure(@released, statement))
+  claim if succeeds {
+    every figure in result { figure.has_right_limit(@released, rounding) }
+  }
+
+  figures = standing(@weekly).map(statement => weekly_figure(@released, statement))
     + standing(@lifetime).map(statement => lifetime_figure(@released, statement, rounding))
   if figures.first_where(figure => figure.is_premature()) is some(early) {
     fail BadFigure.premature(early.kind, early.date)
   }
 
-  figures.sort_by(figure => (figure.date, Int(figure.kind), figure.shown[..]))
-  figures.dedup()
-  figures
+  in_date_order(figures)
 }
