@@ -58,19 +58,23 @@ pub spec fn Figure.is_true_of(self, reads: Reads, released: Date, rounding: Roun
 // Whether its limit says just what it shows, and covers days up to its date. It covers none if
 // that's before the release.
 pub spec fn Figure.has_right_limit(self, released: Date, rounding: Rounding) -> Bool {
+  opaque
   @limit.end == max(@date.day_number() - released.day_number() + 1, 0) and every reads: Reads {
     meets(reads, @limit) == @is_true_of(reads, released, rounding)
+  }
+}
+
+// Whether its date wasn't stated again later.
+spec fn stands<T: Owned>(statement: Statement<T>, statements: [Statement<T>]) -> Bool {
+  every other in statements {
+    if other.date == statement.date { other.published <= statement.published }
   }
 }
 
 // Drops each statement that was restated later. If several tie for the latest, they all stand.
 fn standing<T: Copy + Equal + Owned>(statements: [Statement<T>]) -> List<Statement<T>> {
   claim every statement in result { statements.has(statement) }
-  claim every statement in statements {
-    result.has(statement) == every other in statements {
-      if other.date == statement.date { other.published <= statement.published }
-    }
-  }
+  claim every statement in statements { result.has(statement) == stands(statement, statements) }
 
   var latest = Map<Date, Moment>()
   for at, statement in statements {
@@ -99,7 +103,22 @@ fn Figure.is_premature(self) -> Bool {
 // How many days the episode has been out by the end of this date.
 fn days_out(released: Date, date: Date) -> Size { max(time.days_between(released, date) + 1, 0) }
 
+spec fn Figure.is_weekly(self, statement: Statement<Int>) -> Bool {
+  @kind == :weekly
+    and @date == statement.date
+    and @published == statement.published
+    and @shown.bytes == signed_decimal(statement.reads)
+}
+
+spec fn Figure.is_lifetime(self, statement: Statement<Text>) -> Bool {
+  @kind == :lifetime
+    and @date == statement.date
+    and @published == statement.published
+    and @shown == statement.reads
+}
+
 fn weekly_figure(released: Date, statement: Statement<Int>) -> Figure {
+  claim result.is_weekly(statement)
   claim every rounding: Rounding { result.has_right_limit(released, rounding) }
 
   Statement { date, published, reads } = statement
@@ -115,9 +134,24 @@ fn weekly_figure(released: Date, statement: Statement<Int>) -> Figure {
   Figure { kind: :weekly, date, published, shown: "{reads}", limit }
 }
 
+// Whether it's the figure for this statement, which settles every part of its limit.
+spec fn Figure.comes_from(
+  self,
+  statement: Statement<Text>,
+  released: Date,
+  rounding: Rounding,
+) -> Bool {
+  @is_lifetime(statement)
+    and @has_right_limit(released, rounding)
+    and @limit.start == 0
+    and rounding.counts_shown_as(@shown) is some(counts)
+    and @limit.low == counts.low
+    and @limit.high == counts.high
+}
+
 fn lifetime_figure(released: Date, statement: Statement<Text>, rounding: Rounding) -> Figure {
   claim succeeds == rounding.can_read(statement.reads)
-  claim if succeeds { result.has_right_limit(released, rounding) }
+  claim if succeeds { result.comes_from(statement, released, rounding) }
 
   Statement { date, published, reads } = statement
   counts = rounding.counts_shown_as(reads) else fail BadFigure.not_a_count(date, reads)
@@ -133,24 +167,93 @@ fn lifetime_figure(released: Date, statement: Statement<Text>, rounding: Roundin
   Figure { kind: :lifetime, date, published, shown: reads, limit }
 }
 
+fn lifetime_figures(
+  released: Date,
+  statements: [Statement<Text>],
+  rounding: Rounding,
+) -> List<Figure> {
+  claim succeeds == every statement in statements { rounding.can_read(statement.reads) }
+  claim if succeeds {
+    result.size == statements.size
+      and every at, figure in result { figure.comes_from(statements[at], released, rounding) }
+  }
+
+  var figures = List<Figure>()
+  for statement in statements { figures.push(lifetime_figure(released, statement, rounding)) }
+  figures
+}
+
+// Whether only the repeats of a figure can tie with it in the order below.
+spec fn has_no_ties(figures: [Figure]) -> Bool {
+  every a in figures {
+    every b in figures {
+      if a.date == b.date and a.kind == b.kind and a.shown == b.shown { a == b }
+    }
+  }
+}
+
 // Sorts the figures, and drops any repeats.
 fn in_date_order(take figures: List<Figure>) -> List<Figure> {
   claim every figure in result { (old figures).has(figure) }
   claim every figure in old figures { result.has(figure) }
+  claim if has_no_ties(old figures) { result.all_distinct(figure => figure) }
 
   figures.sort_by(figure => (figure.date, Int(figure.kind), figure.shown[..]))
   figures.dedup()
   figures
 }
 
+// Whether the figures are the statements that stand: all of those, and no other.
+spec fn History.stands_as(self, figures: [Figure]) -> Bool {
+  (every figure in figures {
+    (any statement in @weekly { stands(statement, @weekly) and figure.is_weekly(statement) })
+      or any statement in @lifetime {
+        stands(statement, @lifetime) and figure.is_lifetime(statement)
+      }
+  })
+    and (every statement in @weekly {
+      if stands(statement, @weekly) {
+        any figure in figures { figure.is_weekly(statement) }
+      }
+    })
+    and every statement in @lifetime {
+      if stands(statement, @lifetime) {
+        any figure in figures { figure.is_lifetime(statement) }
+      }
+    }
+}
+
+// Whether its day had ended by then somewhere, which it does first at 10:00 UTC.
+spec fn is_timely<T: Owned>(statement: Statement<T>) -> Bool {
+  statement.published.micros() >= (statement.date.day_number() * 24 + 10) * 3_600_000_000
+}
+
+// Whether every statement that stands can be used.
+spec fn History.is_usable(self, rounding: Rounding) -> Bool {
+  (every statement in @weekly {
+    if stands(statement, @weekly) { is_timely(statement) }
+  })
+    and every statement in @lifetime {
+      if stands(statement, @lifetime) {
+        is_timely(statement) and rounding.can_read(statement.reads)
+      }
+    }
+}
+
 // Returns the figures that stand, in order of their dates.
 pub fn History.figures(self, rounding: Rounding) -> List<Figure> {
+  claim succeeds == @is_usable(rounding)
+  claim if succeeds { @stands_as(result) }
+  claim if succeeds { result.all_distinct(figure => figure) }
   claim if succeeds {
     every figure in result { figure.has_right_limit(@released, rounding) }
   }
 
   figures = standing(@weekly).map(statement => weekly_figure(@released, statement))
-    + standing(@lifetime).map(statement => lifetime_figure(@released, statement, rounding))
+    + lifetime_figures(@released, standing(@lifetime), rounding)
+  prove every figure in figures { figure.has_right_limit(@released, rounding) }
+  prove @stands_as(figures)
+  prove has_no_ties(figures)
   if figures.first_where(figure => figure.is_premature()) is some(early) {
     fail BadFigure.premature(early.kind, early.date)
   }

@@ -15,7 +15,9 @@ pub data Rounding {
 
 pub data Counts { low: Int, high: Int }
 
-table unit_zeros(suffix: Str) -> Size? {
+type Zeros = Int where 0 <= it <= 9
+
+table unit_zeros(suffix: Str) -> Zeros? {
   ""   => 0
   "K"  => 3
   "M"  => 6
@@ -39,14 +41,14 @@ fn is_well_grouped(whole: Str) -> Bool {
 // `step` is what the last significant digit of `value` is worth.
 data Displayed { value: Int, step: Int } where value >= 0 and step >= 1
 
-fn suffix_zeros(suffix: Str) -> Size? {
+fn suffix_zeros(suffix: Str) -> Zeros? {
   claim unit(suffix) == if result is some(zeros) { Int(10).power(zeros) } else { 0 }
 
   unit_zeros(suffix.trim().upper_ascii())
 }
 
 // A count's digits on each side of the point, and how many zeros its suffix stands for.
-data Numeral { whole: Str, fraction: Str, zeros: Size }
+data Numeral { whole: Str, fraction: Str, zeros: Zeros } where fraction.size <= zeros
 
 fn split_numeral(text: Str) -> Numeral? {
   claim (result is not none) == any written: Written { written.spells(text) }
@@ -86,10 +88,11 @@ fn split_numeral(text: Str) -> Numeral? {
 }
 
 fn last_significant_place(number: Int) -> Int {
-  claim result == last_nonzero_place(number)
+  claim result == last_nonzero_place(number) and result <= max(number, 1)
 
   var rest = number, place = 1
   while rest > 0 and rest % 10 == 0 {
+    invariant place >= 1 and rest * place == number
     invariant place * last_nonzero_place(rest) == last_nonzero_place(number)
 
     rest /= 10
@@ -182,6 +185,8 @@ pub spec fn Rounding.can_read(self, text: [u8]) -> Bool {
 
 // Returns none if the text isn't a count, or may stand for one that's too large for an Int.
 pub fn Rounding.counts_shown_as(self, text: Str) -> Counts? {
+  claim never panics
+  claim terminates
   claim (result is not none) == @can_read(text)
   claim if result is some(counts) {
     every count: Count {
