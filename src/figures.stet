@@ -229,7 +229,7 @@ spec fn is_timely<T: Owned>(statement: Statement<T>) -> Bool {
 }
 
 // Whether every statement that stands can be used.
-spec fn History.is_usable(self, rounding: Rounding) -> Bool {
+pub spec fn History.is_usable(self, rounding: Rounding) -> Bool {
   (every statement in @weekly {
     if stands(statement, @weekly) { is_timely(statement) }
   })
@@ -240,11 +240,32 @@ spec fn History.is_usable(self, rounding: Rounding) -> Bool {
     }
 }
 
+// Whether these could be the true daily reads, going by each statement that stands and isn't set
+// aside.
+pub spec fn History.allows(self, reads: Reads, rounding: Rounding, set_aside: [Figure]) -> Bool {
+  is_history(reads)
+    and (every statement in @weekly {
+      if stands(statement, @weekly)
+          and not any figure in set_aside { figure.is_weekly(statement) } {
+        week_total(reads, @released, statement.date) == statement.reads
+      }
+    })
+    and every statement in @lifetime {
+      if stands(statement, @lifetime)
+          and not any figure in set_aside { figure.is_lifetime(statement) } {
+        rounding.can_show(lifetime_total(reads, @released, statement.date), statement.reads)
+      }
+    }
+}
+
 // Returns the figures that stand, in order of their dates.
 pub fn History.figures(self, rounding: Rounding) -> List<Figure> {
   claim succeeds == @is_usable(rounding)
   claim if succeeds { @stands_as(result) }
-  claim if succeeds { result.all_distinct(figure => figure) }
+  claim if succeeds {
+    result.all_distinct(figure => figure) and has_no_ties(result)
+  }
+
   claim if succeeds {
     every figure in result { figure.has_right_limit(@released, rounding) }
   }

@@ -5,9 +5,9 @@ import cli
 import io
 import system
 import tasks
+import ./episode
 import ./figures { History }
 import ./partner { Partner }
-import ./recovery
 import ./report
 import ./rounding { Direction, Rounding }
 
@@ -48,8 +48,10 @@ fn print_episode(id: Str, history: History, options: Options) -> Outcome {
     has_significant_zeros: options.significant_zeros,
   }
 
-  standing = history.figures(assumed) catch e { return complain(:incomplete, "{id}: {e}") }
-  recovered = recovery.recover(standing)
+  recovered = episode.recover(history, assumed) catch e {
+    return complain(:incomplete, "{id}: {e}")
+  }
+
   output = if options.json {
     report.as_json_line(id, history.released, recovered)
   } else {

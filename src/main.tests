@@ -15,7 +15,7 @@ fn statement(day: Int, reads_json: Str, published_day: Int = 20) -> Text {
     .finish()
 }
 
-fn episode(weekly: [Text], lifetime: [Text]) -> Text {
+fn reply(weekly: [Text], lifetime: [Text]) -> Text {
   json.object()
     .put("released", "2027-01-10")
     .raw_list("weekly", weekly)
@@ -29,11 +29,11 @@ FakePartner is Peers {
   fn respond(edit self, request: PeerRequest) -> FakeResponse {
     body: Text = match request.route {
       ["GET", "episodes"] => `{"episodes": ["tide-2", "moon-1"]}`
-      ["GET", "episodes", "moon-1"] => episode(
+      ["GET", "episodes", "moon-1"] => reply(
         [statement(10, "900"), statement(10, "700", published_day: 11)],
         [statement(11, `"1,300"`)],
       )
-      ["GET", "episodes", "tide-2"] => episode([statement(10, "900")], [statement(10, `"1.1K"`)])
+      ["GET", "episodes", "tide-2"] => reply([statement(10, "900")], [statement(10, `"1.1K"`)])
       else => return FakeResponse { status: 404 }
     }
 
@@ -108,13 +108,13 @@ test "an episode that can't be fetched doesn't stop the others" {
 
 test "a history that can't be read is refused, with the reason" {
   (body, reason) = each(
-    (episode([], [statement(10, `"lots"`)]), `lifetime count for 2027-01-10: "lots"`),
-    (episode([statement(22, "5")], []), "2027-01-22 was published before that day ended"),
-    (episode([statement(10, "null")], []), "weekly[0].reads"),
-    (episode([statement(10, "1.5")], []), "weekly[0].reads"),
-    (episode([statement(10, "9223372036854775808")], []), "weekly[0].reads"),
-    (episode([statement(32, "5")], []), "weekly[0].date"),
-    (episode([], []).replace("weekly", "weeks"), "weekly"),
+    (reply([], [statement(10, `"lots"`)]), `lifetime count for 2027-01-10: "lots"`),
+    (reply([statement(22, "5")], []), "2027-01-22 was published before that day ended"),
+    (reply([statement(10, "null")], []), "weekly[0].reads"),
+    (reply([statement(10, "1.5")], []), "weekly[0].reads"),
+    (reply([statement(10, "9223372036854775808")], []), "weekly[0].reads"),
+    (reply([statement(32, "5")], []), "weekly[0].date"),
+    (reply([], []).replace("weekly", "weeks"), "weekly"),
   )
   with_partner(() => {
     set_peer_behavior("partner", Behavior { body })

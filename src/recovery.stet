@@ -13,7 +13,7 @@ pub data Recovery { days: List<Range>, contradictions: List<List<Figure>> }
 pub fn Recovery.has_contradictions(self) -> Bool { not @contradictions.is_empty() }
 
 // Whether these could be the true daily reads.
-spec fn explains(reads: Reads, figures: [Figure]) -> Bool {
+pub spec fn explains(reads: Reads, figures: [Figure]) -> Bool {
   is_history(reads) and every figure in figures { meets(reads, figure.limit) }
 }
 
@@ -26,8 +26,10 @@ spec fn can_have(figures: [Figure], day: Int, count: Int) -> Bool {
   any reads: Reads { explains(reads, figures) and reads.on(day) == count }
 }
 
+pub spec fn Recovery.named(self) -> List<Figure> { @contradictions.flat_map(named => named) }
+
 // The figures that no contradiction names.
-spec fn Recovery.unnamed(self, figures: [Figure]) -> List<Figure> {
+pub spec fn Recovery.unnamed(self, figures: [Figure]) -> List<Figure> {
   figures.filter(figure => not any named in @contradictions { named.has(figure) })
 }
 

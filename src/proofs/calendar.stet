@@ -16,3 +16,43 @@ proof fn during_is_rise(reads: Reads, released: Date, first: Int, last: Int) {
     limits.total_rises_by_reads(reads, last - released.day_number())
   }
 }
+
+// What the statements allow is what their figures' limits allow.
+pub proof fn History.allows_by_limits(
+  self,
+  figures: [Figure],
+  reads: Reads,
+  rounding: Rounding,
+  set_aside: [Figure],
+) {
+  require @stands_as(figures) and has_no_ties(figures)
+  require every figure in figures { figure.has_right_limit(@released, rounding) }
+  require every figure in set_aside { figures.has(figure) }
+  claim @allows(reads, rounding, set_aside)
+    == (is_history(reads)
+      and every figure in figures { set_aside.has(figure) or meets(reads, figure.limit) })
+
+  prove every figure in figures {
+    meets(reads, figure.limit) == figure.is_true_of(reads, @released, rounding)
+  }
+
+  prove every figure in figures {
+    every statement in @weekly {
+      if figure.is_weekly(statement) {
+        meets(reads, figure.limit)
+            == (week_total(reads, @released, statement.date) == statement.reads)
+          and set_aside.has(figure) == any other in set_aside { other.is_weekly(statement) }
+      }
+    }
+  }
+
+  prove every figure in figures {
+    every statement in @lifetime {
+      if figure.is_lifetime(statement) {
+        meets(reads, figure.limit)
+            == rounding.can_show(lifetime_total(reads, @released, statement.date), statement.reads)
+          and set_aside.has(figure) == any other in set_aside { other.is_lifetime(statement) }
+      }
+    }
+  }
+}

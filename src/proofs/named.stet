@@ -62,3 +62,15 @@ proof fn named_by_position(named: [Figure], figures: [Figure], positions: [Size]
     }
   }
 }
+
+pub proof fn Recovery.explains_unnamed(self, figures: [Figure], reads: Reads) {
+  claim explains(reads, @unnamed(figures))
+    == (is_history(reads)
+      and every figure in figures { @named().has(figure) or meets(reads, figure.limit) })
+
+  prove every figure in figures {
+    @named().has(figure) == any named in @contradictions { named.has(figure) }
+  }
+
+  prove every figure in figures { @named().has(figure) != @unnamed(figures).has(figure) }
+}
