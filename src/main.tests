@@ -1,9 +1,11 @@
 // These tests run the real main against a fake partner, on a simulated network.
 import json
+import random
 import server/scenarios {
   Behavior, CommandResult, FakeResponse, PeerRequest, Peers, checkpoint, peer_address, run_command,
   set_peer, set_peer_behavior, start_command,
 }
+import ./published { Printed, random_episode }
 
 with scenarios
 
@@ -86,6 +88,42 @@ test "--json prints a line for each episode" {
       == `{"episode":"moon-1","released":"2027-01-10","provisional":false,"contradictions":[],`
         + `"days":[{"date":"2027-01-10","min":900,"max":900},`
         + `{"date":"2027-01-11","min":301,"max":499}]}`
+  })
+}
+
+test "both forms print what the model finds for a random episode" {
+  with_partner(() => {
+    var rng = random.new(4), contradictory = 0
+    for _ in 0..60 {
+      random_one = random_episode(edit rng)
+      set_peer_behavior("partner", Behavior { body: random_one.reply(edit rng) })
+      as_json = run_command("--rounding down --json moon-1")
+      printed = json.decode<Printed>(as_json.stdout)
+      figures = random_one.figures()
+      for named in printed.contradictions {
+        expect named.all(figure => figures.has(figure)) and random_one.days_from(named) is none
+      }
+
+      unnamed = figures.filter(figure => not printed.contradictions.any(named => named.has(figure)))
+      expect random_one.days_from(unnamed) == printed.days
+      expect printed.provisional == (random_one.days_from(figures) is none)
+      expect as_json.exit_code == if printed.provisional { 1 } else { 0 }
+      expect run_command("--rounding down moon-1")
+        == CommandResult { exit_code: as_json.exit_code, stdout: printed.lines().join("\n") + "\n" }
+      if printed.provisional { contradictory += 1 }
+    }
+
+    expect 10 < contradictory < 50
+  })
+}
+
+test "an episode keeps its place and its exit code, whichever batch it's fetched in" {
+  (odd_one, text, exit_code) = each(("tide-2", tide, u8(1)), ("gone", "", u8(3)))
+  before = each(0, 7, 8, 17)
+  with_partner(() => {
+    run = run_command("moon-1 ".repeat(before) + odd_one + " moon-1".repeat(17 - before))
+    expect run.stdout == moon.repeat(before) + text + moon.repeat(17 - before)
+    expect run.exit_code == exit_code
   })
 }
 
