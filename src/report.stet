@@ -7,11 +7,20 @@ import ./recovery { Recovery }
 import ./totals { Range }
 
 fn range_text(range: Range) -> Text {
+  // It reads as a single number exactly when the range holds no other.
+  claim if range.high == range.low {
+    parsed_int(result) == range.low
+  } else {
+    parsed_int(result) is none
+  }
+
   high = range.high else return "{range.low} or more"
   if high == range.low { "{high}" } else { "{range.low} to {high}" }
 }
 
 fn date_of(released: Date, day: Size) -> Date {
+  claim result.day_number() == released.day_number() + day
+
   released.plus_days(day) else panic("no day is later than the last figure's date")
 }
 
