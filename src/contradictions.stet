@@ -52,6 +52,7 @@ fn conflict(entries: [Entry]) -> Bool {
 // Given that `assumed` and `suspects` conflict, returns just the suspects that it takes, preferring
 // those that come first. This is Junker's QuickXplain.
 fn culprits(assumed: [Entry], suspects: [Entry]) -> List<Entry> {
+  decreases suspects.size
   claim every entry in result { suspects.has(entry) }
   claim if is_impossible(assumed + suspects) { is_impossible(assumed + result) }
   claim every entry in result { is_needed(entry, assumed + result) }
@@ -100,6 +101,7 @@ fn settle(assumed: [Entry], entries: [Entry], edit groups: List<List<Entry>>) ->
   earlier = settle(assumed, entries[..middle], edit groups)
   var rest = earlier + settle(assumed, entries[middle..], edit groups)
   while conflict(assumed + copy rest) {
+    decreases rest.size
     invariant is_in_order(rest) and every entry in rest { entries.has(entry) }
     invariant every entry in entries { rest.has(entry) == not is_named(groups, entry) }
     invariant every group in old groups { groups.has(group) }
@@ -110,7 +112,10 @@ fn settle(assumed: [Entry], entries: [Entry], edit groups: List<List<Entry>>) ->
     nearest_first = rest.sorted_by(entry => (entry.position - entries[middle].position).abs())
     group = culprits(assumed, nearest_first)
     proof culprits_conflict(group, assumed, entries)
+    prove group.size > 0 and rest.has(group[0])
+    spec size_before = rest.size
     rest.retain(entry => not group.has(entry))
+    prove rest.size < size_before
     groups.push(assumed + group)
   }
 

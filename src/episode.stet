@@ -19,6 +19,7 @@ spec fn can_have(
 }
 
 pub fn recover(history: History, rounding: Rounding) -> Recovery {
+  claim terminates
   claim succeeds == history.is_usable(rounding)
 
   // A contradiction is reported exactly when the statements that stand can't all be true.
