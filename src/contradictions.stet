@@ -85,37 +85,23 @@ fn settle(assumed: [Entry], entries: [Entry], edit groups: List<List<Entry>>) ->
 
   if not conflict(assumed + entries) { return copy entries }
   if entries.size <= 1 {
-    prove is_conflict_among(assumed + entries, assumed, entries)
     groups.push(assumed + entries)
     return []
   }
 
   middle = entries.size / 2
-  prove every entry in assumed {
-    is_needed(entry, assumed + entries[..middle]) and is_needed(entry, assumed + entries[middle..])
-  } by {
-    needed_among_fewer(entry, assumed + entries[..middle], assumed + entries)
-    needed_among_fewer(entry, assumed + entries[middle..], assumed + entries)
-  }
-
   earlier = settle(assumed, entries[..middle], edit groups)
   var rest = earlier + settle(assumed, entries[middle..], edit groups)
   while conflict(assumed + copy rest) {
     decreases rest.size
     invariant is_in_order(rest) and every entry in rest { entries.has(entry) }
     invariant every entry in entries { rest.has(entry) == not is_named(groups, entry) }
-    invariant every group in old groups { groups.has(group) }
-    invariant every group in groups {
-      (old groups).has(group) or is_conflict_among(group, assumed, entries)
-    }
 
     nearest_first = rest.sorted_by(entry => (entry.position - entries[middle].position).abs())
     group = culprits(assumed, nearest_first)
     proof culprits_conflict(group, assumed, entries)
     prove group.size > 0 and rest.has(group[0])
-    spec size_before = rest.size
     rest.retain(entry => not group.has(entry))
-    prove rest.size < size_before
     groups.push(assumed + group)
   }
 
@@ -174,7 +160,6 @@ pub fn sift(limits: [Limit]) -> Sifted {
 
   entries = List.filled_by(limits.size, position => Entry { position, limit: limits[position] })
   var groups = List<List<Entry>>()
-  prove satisfies(Reads { daily: [] }, [])
   var rest = settle([], entries, edit groups)
 
   // A limit that was removed may be the true one, so whatever else it contradicts is disputed too.
@@ -186,13 +171,10 @@ pub fn sift(limits: [Limit]) -> Sifted {
   }
 
   for at, disputed in plausible {
-    invariant every entry in rest { first_rest.has(entry) }
     invariant every entry in plausible[..at] { not is_impossible([entry] + rest) }
     invariant is_sifted(entries, rest, groups)
     invariant every entry in plausible { is_named(groups, entry) and entries.has(entry) }
 
-    prove not is_impossible([disputed])
-    prove is_needed(disputed, [disputed] + rest)
     spec before = rest
     rest = settle([disputed], rest, edit groups)
     prove every entry in plausible[..at] { not is_impossible([entry] + rest) } by {
@@ -204,15 +186,9 @@ pub fn sift(limits: [Limit]) -> Sifted {
     fewer_are_possible([entry] + rest, first_rest)
   }
 
-  prove every entry in entries { is_impossible([entry]) or not is_impossible([entry] + rest) }
-
   sifted = Sifted {
     contradictions: groups.map(positions_of).sorted(),
     undisputed: rest.map(entry => entry.limit),
-  }
-
-  prove every positions in sifted.contradictions {
-    any group in groups { are_positions(positions, group) }
   }
 
   proof sifted.names_groups(limits, entries, groups)
@@ -224,14 +200,6 @@ pub fn sift(limits: [Limit]) -> Sifted {
     if groups.first_where(group => are_positions(positions, group)) is some(group) {
       conflict_by_position(limits, entries, group, positions)
     }
-  }
-
-  prove every at, limit in limits {
-    entries[at] == Entry { position: at, limit } and (sifted.names(at) or rest.has(entries[at]))
-  }
-
-  prove every entry in rest {
-    limits[entry.position] == entry.limit and not sifted.names(entry.position)
   }
 
   prove every at, limit in limits {

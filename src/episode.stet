@@ -49,6 +49,7 @@ pub fn recover(history: History, rounding: Rounding) -> Recovery {
     history.allows(reads, rounding, recovered.named())
       == recovery.explains(reads, recovered.unnamed(standing))
   } by {
+    // The same holds with the named figures set aside.
     history.allows_by_limits(standing, reads, rounding, recovered.named())
     recovered.explains_unnamed(standing, reads)
   }

@@ -130,7 +130,6 @@ fn weekly_figure(released: Date, statement: Statement<Int>) -> Figure {
     during_is_rise(daily, released, date.day_number() - 6, date.day_number())
   }
 
-  prove parsed_int("{reads}") == reads
   Figure { kind: :weekly, date, published, shown: "{reads}", limit }
 }
 
@@ -160,8 +159,6 @@ fn lifetime_figure(released: Date, statement: Statement<Text>, rounding: Roundin
     meets(daily, limit) == rounding.can_show(lifetime_total(daily, released, date), reads)
   } by {
     during_is_rise(daily, released, released.day_number(), date.day_number())
-    count = Count { reads: lifetime_total(daily, released, date) }
-    prove (counts.low <= count.reads <= counts.high) == rounding.can_show(count.reads, reads)
   }
 
   Figure { kind: :lifetime, date, published, shown: reads, limit }

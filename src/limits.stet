@@ -47,7 +47,3 @@ pub proof fn total_never_falls(reads: Reads, earlier: Int, later: Int) {
     total_before(reads, earlier) <= total_before(reads, later)
   }
 }
-
-pub proof fn total_rises_by_reads(reads: Reads, day: Int) {
-  claim total_before(reads, day + 1) == total_before(reads, day) + reads.on(day)
-}

@@ -116,13 +116,5 @@ pub fn recover(figures: [Figure]) -> Recovery {
     has_no_rival(figure, unnamed, sifted.undisputed)
   }
 
-  prove recovered.has_contradictions() == not can_all_be_true(figures) by {
-    if recovered.contradictions.first() is some(named) {
-      fewer_can_be_true(named, figures)
-    } else {
-      fewer_can_be_true(figures, unnamed)
-    }
-  }
-
   recovered
 }

@@ -72,18 +72,12 @@ fn split_numeral(text: Str) -> Numeral? {
 
   prove every written: Written {
     if written.spells(text) { written == found and after_point != "" }
-  } by {
-    cuts_at_parts(text, written)
   }
-
-  prove every c in whole.bytes { c == ',' or '0' <= c <= '9' }
 
   zeros = try suffix_zeros(text[number_end..])
   proof places_fit(fraction.size, zeros)
   if not is_well_grouped(whole) or after_point == "" or fraction.size > zeros { return none }
   if not fraction.bytes.all(c => c.is_digit()) { return none }
-  proof parts_spell(text, found)
-  prove found.spells(text)
   Numeral { whole, fraction, zeros }
 }
 
@@ -201,12 +195,4 @@ pub fn Rounding.counts_shown_as(self, text: Str) -> Counts? {
 // The defaults never rule out a true count, whichever way the partner really rounds.
 pub proof fn defaults_assume_least(real: Rounding, count: Int, text: [u8]) {
   claim if real.can_show(count, text) { Rounding {}.can_show(count, text) }
-
-  prove every written: Written {
-    if written.spells(text.trim()) {
-      written.step(real.has_significant_zeros) <= written.step(false)
-    }
-  } by {
-    prove written.last_place() >= 0
-  }
 }

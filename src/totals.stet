@@ -12,7 +12,6 @@ part proofs/histories, proofs/sweeps
 
 import ./limits {
   Limit, Reads, can_be_met, can_have, days_in_week, explains, is_history, total_before,
-  total_rises_by_reads,
 }
 
 // The reads that one day can have had. `high` is none if no figure covers the day.
@@ -198,8 +197,6 @@ fn Totals.pass_on(edit self, mark: Size) {
 
   count = @neighbor_count(mark)
   for i in 0..count {
-    invariant @has_passed_on(old self, mark, neighbor(mark, i), 0)
-
     for j in 0..count {
       invariant @has_passed_on(old self, mark, neighbor(mark, i), neighbor(mark, j))
 
@@ -216,6 +213,7 @@ fn Totals.sweep_forward(edit self) {
   claim if succeeds { @is_passed_on(@days.size) }
 
   for mark in 1..@days.size {
+    // A mark's links to its neighbors don't change after its turn, so it stays passed on.
     invariant @is_passed_on(mark)
 
     @pass_on(mark)
@@ -245,10 +243,11 @@ fn Totals.sweep_back(edit self) {
   claim if succeeds { @never_falls() and @is_final(1) }
 
   for mark in reverse 1..@days.size {
+    // The later marks are final, and what the forward sweep achieved still holds.
     invariant @never_falls() and @is_passed_on(@days.size) and @is_final(mark)
 
     for i in 0..@neighbor_count(mark) {
-      invariant @never_falls() and @is_passed_on(@days.size) and @is_final(mark + 1)
+      // No neighbor that has had its turn is a shortcut any more.
       invariant @is_pulled(mark, neighbor(mark, i))
 
       spec earlier = self
@@ -292,12 +291,9 @@ fn Totals.range_on(self, day: Size) -> Range {
 
   prove every reads: Reads {
     total_before(reads, day + 1) == total_before(reads, day) + reads.on(day)
-  } by {
-    total_rises_by_reads(reads, day)
   }
 
   mark = @mark_at(day)
-  prove mark == last_mark(@days, day)
   if mark + 1 == @days.size { return Range { low: 0, high: none } }
 
   // If several days lie between two marks, any one of them may have had all of the reads, or none.

@@ -11,10 +11,7 @@ proof fn during_is_rise(reads: Reads, released: Date, first: Int, last: Int) {
         - total_before(reads, first - released.day_number())
     }
 
-  if first <= last {
-    during_is_rise(reads, released, first, last - 1)
-    limits.total_rises_by_reads(reads, last - released.day_number())
-  }
+  if first <= last { during_is_rise(reads, released, first, last - 1) }
 }
 
 // What the statements allow is what their figures' limits allow.
@@ -34,25 +31,5 @@ pub proof fn History.allows_by_limits(
 
   prove every figure in figures {
     meets(reads, figure.limit) == figure.is_true_of(reads, @released, rounding)
-  }
-
-  prove every figure in figures {
-    every statement in @weekly {
-      if figure.is_weekly(statement) {
-        meets(reads, figure.limit)
-            == (week_total(reads, @released, statement.date) == statement.reads)
-          and set_aside.has(figure) == any other in set_aside { other.is_weekly(statement) }
-      }
-    }
-  }
-
-  prove every figure in figures {
-    every statement in @lifetime {
-      if figure.is_lifetime(statement) {
-        meets(reads, figure.limit)
-            == rounding.can_show(lifetime_total(reads, @released, statement.date), statement.reads)
-          and set_aside.has(figure) == any other in set_aside { other.is_lifetime(statement) }
-      }
-    }
   }
 }

@@ -10,16 +10,6 @@ proof fn still_possible(entry: Entry, rest: [Entry], limits: [Limit]) {
   require limits == rest.map(other => other.limit)
   require is_impossible([entry]) or not is_impossible([entry] + rest)
   claim if can_be_met([entry.limit]) { can_be_met(limits + [entry.limit]) }
-
-  prove every reads: Reads { satisfies(reads, [entry]) == explains(reads, [entry.limit]) }
-  prove every reads: Reads {
-    if satisfies(reads, [entry] + rest) { explains(reads, limits + [entry.limit]) }
-  }
-}
-
-proof fn needed_among_fewer(needed: Entry, fewer: [Entry], entries: [Entry]) {
-  require is_needed(needed, entries) and every entry in fewer { entries.has(entry) }
-  claim is_needed(needed, fewer)
 }
 
 // What `culprits` picks from the rest makes a conflict, with no bystander, among all the entries.
@@ -28,10 +18,6 @@ proof fn culprits_conflict(group: [Entry], assumed: [Entry], entries: [Entry]) {
   require every entry in group { entries.has(entry) and is_needed(entry, assumed + group) }
   require every entry in assumed { is_needed(entry, assumed + entries) }
   claim is_conflict_among(assumed + group, assumed, entries)
-
-  prove every entry in assumed { is_needed(entry, assumed + group) } by {
-    needed_among_fewer(entry, assumed + group, assumed + entries)
-  }
 }
 
 // Whether each entry is either among the rest or in a conflict, and the rest agree.
@@ -67,16 +53,8 @@ proof fn conflict_by_position(
     at < limits.size and can_be_met_without(limits, positions, at)
   }
 
-  prove every at in positions { at < limits.size and group.has(entries[at]) }
   prove every at in positions { can_be_met_without(limits, positions, at) } by {
     prove is_needed(entries[at], group)
-    prove every reads: Reads {
-      if every other in group { other == entries[at] or meets(reads, other.limit) } {
-        every other in positions {
-          other == at or limits.get(other) is some(limit) and meets(reads, limit)
-        }
-      }
-    }
   }
 }
 

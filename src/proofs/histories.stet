@@ -111,17 +111,6 @@ spec fn Totals.joins(self, chosen: [Int?], running: [Int]) -> Bool {
 proof fn Totals.allows_joined(self, chosen: [Int?], running: [Int]) {
   require @is_complete(chosen) and @joins(chosen, running)
   claim is_history(reads_between(running)) and @allows(reads_between(running))
-
-  reads = reads_between(running)
-  prove every day in 0..reads.daily.size { reads.daily[day] >= 0 } by {
-    prove reads.on(day) == running[day + 1] - running[day]
-  }
-
-  prove every a in 0..@days.size {
-    every b in 0..@days.size {
-      @rise(reads, a, b) == total_at(chosen, b) - total_at(chosen, a)
-    }
-  }
 }
 
 // The running totals up to day `end`, if all reads come on the last day before a mark.
@@ -214,17 +203,14 @@ proof fn Totals.can_share(self, chosen: [Int?], day: Int, count: Int) {
     }
   })
 
-  prove steps[@days[mark]] == total_at(chosen, mark)
   prove if mark + 1 < @days.size { steps[@days[mark + 1]] == total_at(chosen, mark + 1) }
   prove running[day] == at_start and running[day + 1] == at_start + count
   prove every other in 1..running.size { running[other - 1] <= running[other] }
   prove every at, marked in @days { running[marked] == total_at(chosen, at) } by {
     days_in_order(@days, at, mark)
-    days_in_order(@days, mark + 1, at)
   }
 
   @allows_joined(chosen, running)
-  prove reads_between(running).on(day) == count
 }
 
 // Whether the total rises enough around this day for it to have `count` reads, and by no more if
@@ -246,11 +232,9 @@ proof fn Totals.reaches(self, mark: Int, day: Int, count: Int) {
   }
 
   if mark + 1 == @days.size {
-    prove @is_passed_on(@days.size)
     @can_share(@choose_all(), day, count)
   } else {
     least = -(@most(mark + 1, mark) else 0)
-    prove @is_tight(mark, mark + 1, mark)
     @can_share(@choose_around(mark, max(count, least)), day, count)
   }
 }
