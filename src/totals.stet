@@ -90,11 +90,10 @@ spec fn Totals.allows(self, reads: Reads) -> Bool {
 type Impossible {}
 
 fn Totals.ceiling(self, from: Size, to: Size) -> Ceiling {
-  require from < @days.size and to < @days.size
+  proved require from != to and from < @days.size and to < @days.size
   claim @are_linked(from, to)
   claim if result is some(most) { @most(from, to) == most } else { @most(from, to) is none }
 
-  if from == to { return 0 }
   if from == 0 { return @links[to].from_release }
   if to == 0 { return @links[from].to_release }
   @links[from].to_nearby[to - from + days_in_week]
@@ -102,6 +101,7 @@ fn Totals.ceiling(self, from: Size, to: Size) -> Ceiling {
 
 // Records that the total rises by at most `most` from one mark to another.
 fn Totals.cap(edit self, from: Size, to: Size, most: i128) {
+  proved require from < @days.size and to < @days.size
   claim @days == old @days
   claim fails == (from == to and most < 0)
   claim if succeeds {
@@ -113,8 +113,9 @@ fn Totals.cap(edit self, from: Size, to: Size, most: i128) {
       == ((old self).allows(reads) and (old self).rise(reads, from, to) <= most)
   }
 
+  if from == to and most < 0 { fail Impossible {} }
+  if from == to { return }
   if @ceiling(from, to) is some(known) and known <= most { return }
-  if from == to { fail Impossible {} }
 
   if from == 0 {
     @links[to].from_release = most
@@ -126,6 +127,8 @@ fn Totals.cap(edit self, from: Size, to: Size, most: i128) {
 }
 
 fn Totals.tighten(edit self, from: Size, via: Size, to: Size) {
+  proved require from < @days.size and via < @days.size and to < @days.size
+  proved require via != from and via != to
   claim @days == old @days
   claim every reads: Reads { (succeeds and @allows(reads)) == (old self).allows(reads) }
   claim if succeeds {
@@ -188,9 +191,10 @@ fn neighbor(mark: Size, index: Size) -> Size {
   if index == 0 { 0 } else { mark + index }
 }
 
-// Lowers the ceilings between a mark's neighbors by way of that mark.
-fn Totals.pass_on(edit self, mark: Size) {
-  require 0 < mark < @days.size
+// Lowers the ceilings between a mark's neighbors by way of that mark. Finding contradictions spends
+// most of its time here, and is measurably faster with this inline.
+inline fn Totals.pass_on(edit self, mark: Size) {
+  proved require 0 < mark < @days.size
   claim @days == old @days
   claim every reads: Reads { (succeeds and @allows(reads)) == (old self).allows(reads) }
   claim if succeeds { @has_passed_on(old self, mark, @days.size, 0) }
@@ -230,8 +234,10 @@ fn Totals.pull_through(edit self, mark: Size, via: Size) {
   for j in 0..@neighbor_count(mark) {
     invariant @has_pulled(old self, mark, via, neighbor(mark, j))
 
-    @tighten(mark, via, neighbor(mark, j))
-    @tighten(neighbor(mark, j), via, mark)
+    other = neighbor(mark, j)
+    if other == via { continue }
+    @tighten(mark, via, other)
+    @tighten(other, via, mark)
   }
 }
 
@@ -260,6 +266,9 @@ fn Totals.sweep_back(edit self) {
 }
 
 fn Totals.lowest(self, mark: Size) -> i128 {
+  proved require mark < @days.size
+
+  if mark == 0 { return 0 }
   -(@ceiling(mark, 0) else panic("the sweeps give every total a floor"))
 }
 
