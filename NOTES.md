@@ -6,6 +6,8 @@
   is the shape of a reply.
 - **How does the partner round?** Until the options say, a count may have been rounded either way at
   its last significant digit. That can widen ranges, and hide a contradiction that the real rule shows.
+- **Is a plain "0" really none?** It's taken as exact. But if the partner rounds small counts as it does
+  12,300, "0" could stand for 40, and would force days to 0 or show a contradiction that isn't there.
 - **What should the days show when figures contradict?** The program doesn't guess which is wrong. It
   sets aside all that it names, and marks the episode's days provisional. So one wild figure, such as
   a lifetime count of 0 a year in, disputes nearly all before it until the partner restates it.
@@ -30,7 +32,8 @@
 - Not every contradictory combination is listed. Enough are that the figures left over agree with
   each other, and with any one named figure that isn't impossible by itself.
 - A lifetime count is text: digits, with commas between thousands if it likes, and K, M or B in either
-  case, which may follow a decimal fraction. A plain "0" is exact.
+  case, which may follow a decimal fraction. A zero after the point is always a real digit, and a
+  fraction can't be finer than one read.
 - An episode is refused, with exit code 3, if its reply doesn't fit the API or is over 16 MiB (the HTTP
   library's limit), or if a figure that stands can't be read, doesn't fit in 64 bits, or was published
   before its day had ended in any time zone.

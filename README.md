@@ -46,22 +46,39 @@ the output is incomplete, as when an episode can't be fetched or read. The other
 
 ## What's proved, and what isn't
 
-Each figure is first turned into a limit on the reads in a run of days. From there on, these are
-**proved**:
-- If the figures can all be true, no day's range leaves out an answer that they allow. So a day gets a
-  single number only when they force it.
-- Figures that are named as a contradiction really can't all be true.
+The proofs run from an episode's decoded reply to its ranges and contradictions. The main claims are
+in src/episode.stet and src/recovery.stet. They rest on what a figure is taken to mean, which
+src/meaning.stet and src/notation.stet spell out, and on any rounding options being true of the
+partner.
 
-Two parts of that first step are proved too: a statement is dropped exactly when a later one has the
-same date, and a rounded value stands for exactly the counts that round to it.
+**Proved,** for every reply:
+- The figures are the statements that weren't restated later: all of those, once each, and no other.
+  A reply is then refused exactly when one of them can't be read, is too large or was published early.
+- A weekly total covers its date and the six before it, and a lifetime count every day since the
+  release. No day counts as negative, and none before the release has any reads.
+- Text such as 1.3K, 120K or 12,300 stands for exactly the counts that round to it, and text that
+  isn't a count is refused. The defaults allow every count that any other options would.
+- A contradiction is reported exactly when the figures can't all be true. Each group that's named
+  can't all be true, but could be without any one of its figures.
+- The figures that aren't named agree with each other, and with any one named figure that isn't
+  impossible by itself.
+- The days run from the release to the last figure's date. Each day's range, provisional or not,
+  holds exactly the counts that the unnamed figures allow. So a day gets a single number when they
+  force it, and only then.
+- Working this out always comes to an end, and reading a count never crashes.
 
-**Checked on every run:** no range goes below zero, and some history meets all of the figures that
-the days come from, so no contradiction is left among those.
+Two small parts of printing are proved too: the date of a numbered day, and that a range is written
+as one number exactly when it holds no other.
+
+**Where the proofs stop:** they don't rule out a crash in the rest, such as an overflow, or limit time
+and memory. They don't say which groups are named when several would do, or in what order.
+
+**Also checked on every run,** though no proof relies on it: some history meets all of the figures
+that the days come from.
 
 **Only tested:**
-- Against slow models: ranges are as narrow as they can be, a contradiction names no figure that it
-  doesn't need, and the days come from just the figures that aren't named.
-- By examples: which days a figure covers (and so that none is before the release), reading a value
-  and its precision from text such as 1.3K, fetching, and printing.
+- Fetching, decoding the reply, the options and the exit codes, against a fake partner.
+- The rest of printing. Text and JSON are both compared with a slow model, on random episodes.
+- That the largest figures, and dates at either end of the calendar, cause no crash.
 - The built program, on ten-year histories whose true reads are known. One that agrees takes under
   0.1 s. A contradiction that chains together hundreds of weekly totals can take several seconds.
