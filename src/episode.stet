@@ -22,6 +22,9 @@ pub fn recover(history: History, rounding: Rounding) -> Recovery {
   claim terminates
   claim succeeds == history.is_usable(rounding)
 
+  // All that's claimed of those two steps holds of this result.
+  claim if succeeds { result == recovery.recover(history.figures(rounding)) }
+
   // A contradiction is reported exactly when the statements that stand can't all be true.
   claim if succeeds {
     result.has_contradictions() == not any reads: Reads { history.allows(reads, rounding, []) }
