@@ -53,9 +53,7 @@ proof fn conflict_by_position(
     at < limits.size and can_be_met_without(limits, positions, at)
   }
 
-  prove every at in positions { can_be_met_without(limits, positions, at) } by {
-    prove is_needed(entries[at], group)
-  }
+  prove every at in positions { can_be_met_without(limits, positions, at) }
 }
 
 proof fn Sifted.names_groups(self, limits: [Limit], entries: [Entry], groups: [List<Entry>]) {
