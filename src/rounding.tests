@@ -60,6 +60,10 @@ test "anything else is refused" {
   expect counts(text, :unknown) is none
 }
 
+test "a comma after a leading zero isn't taken to set off thousands" {
+  expect counts("0,500K", :unknown) is none
+}
+
 test "a count is among those that its display stands for" (count: u32, direction: Direction) {
   reads = Int(count)
   hundreds = match direction {
