@@ -8,9 +8,9 @@ pub spec fn are_digits(text: [u8]) -> Bool {
   every c in text { '0' <= c <= '9' }
 }
 
-// Whether it's digits, with a comma before every three from the right.
+// Whether it's digits, with a comma before every three from the right, and no leading zero.
 pub spec fn has_thousands(whole: [u8]) -> Bool {
-  whole.size % 4 != 0 and every at, c in whole {
+  whole.size % 4 != 0 and whole[0] != '0' and every at, c in whole {
     if (whole.size - at) % 4 == 0 { c == ',' } else { '0' <= c <= '9' }
   }
 }

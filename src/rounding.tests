@@ -64,6 +64,19 @@ test "a comma after a leading zero isn't taken to set off thousands" {
   expect counts("0,500K", :unknown) is none
 }
 
+test "commas are only read where they'd be written for that number" {
+  var texts: List<Text> = [""]
+  for _ in 0..9 {
+    texts = texts.flat_map(text => ["0", "7", ","].map(last => text + last))
+    misread = texts.filter(text => {
+      written = text.replace(",", "").to_int().map(number => number.with_commas())
+      text.has(',') and (counts(text, :unknown) is not none) != (written == text)
+    })
+
+    expect misread == []
+  }
+}
+
 test "a count is among those that its display stands for" (count: u32, direction: Direction) {
   reads = Int(count)
   hundreds = match direction {
