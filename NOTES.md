@@ -33,7 +33,7 @@
   each other, and with any one named figure that isn't impossible by itself.
 - A lifetime count is text: digits, with commas between thousands if it likes, and K, M or B in either
   case, which may follow a decimal fraction. A zero after the point is always a real digit, and a
-  fraction can't be finer than one read.
+  fraction can't be finer than one read. A count with commas can't begin with a zero, as 0,500K does.
 - An episode is refused, with exit code 3, if its reply doesn't fit the API or is over 16 MiB (the HTTP
   library's limit), or if a figure that stands can't be read, doesn't fit in 64 bits, or was published
   before its day had ended in any time zone.

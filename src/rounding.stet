@@ -35,7 +35,7 @@ fn is_well_grouped(whole: Str) -> Bool {
 
   (first, some(rest)) = whole.cut(',') else return not whole.is_empty()
   proof groups_of_three(rest)
-  1 <= first.size <= 3 and rest.split(',').all(group => group.size == 3)
+  1 <= first.size <= 3 and first[0] != '0' and rest.split(',').all(group => group.size == 3)
 }
 
 // `step` is what the last significant digit of `value` is worth.
