@@ -25,7 +25,8 @@ Then, in another terminal:
       2027-01-02  0 to 2000 (provisional)
 
 An episode with contradictions has *provisional* days, which come only from the figures that aren't
-named. Each range is for its own day, so the ends of several can't always be reached together.
+named. If several figures are wrong, one may go unnamed, and then even a provisional single number
+can be wrong. Each range is for its own day, so the ends of several can't always be reached together.
 
 | Argument | Meaning |
 |-|-|
@@ -61,7 +62,9 @@ partner.
 - A contradiction is reported exactly when the figures can't all be true. Each group that's named
   can't all be true, but could be without any one of its figures.
 - The figures that aren't named agree with each other, and with any one named figure that isn't
-  impossible by itself.
+  impossible by itself. They may still contradict several named ones together.
+- If just one figure is wrong, every contradiction names it, and each provisional range holds the
+  day's true reads.
 - The days run from the release to the last figure's date. Each day's range, provisional or not,
   holds exactly the counts that the unnamed figures allow. So a day gets a single number when they
   force it, and only then.

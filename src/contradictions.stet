@@ -7,7 +7,7 @@ import ./totals
 pub data Sifted {
   // Each has the positions, in order, of limits that can't all be met, but could without any one.
   contradictions: List<List<Size>>,
-  // The limits that are in no contradiction. They can all be met.
+  // The limits that none of those contradictions names. They can all be met.
   undisputed: List<Limit>,
 }
 

@@ -6,8 +6,8 @@ import ./figures { Figure }
 import ./limits { Limit, Reads, can_be_met, is_history, meets }
 import ./totals { Range }
 
-// `days` runs from the release to the date of the last figure. No figure that's in a contradiction
-// has any effect on their ranges.
+// `days` runs from the release to the date of the last figure. No figure that `contradictions`
+// names has any effect on their ranges.
 pub data Recovery { days: List<Range>, contradictions: List<List<Figure>> }
 
 pub fn Recovery.has_contradictions(self) -> Bool { not @contradictions.is_empty() }
@@ -48,8 +48,8 @@ pub fn recover(figures: [Figure]) -> Recovery {
     every figure in named { can_all_be_true(named.filter(other => other != figure)) }
   }
 
-  // No contradiction goes unreported: the figures that aren't named agree with each other, and with
-  // any named one that isn't impossible by itself.
+  // The figures that aren't named agree with each other, and with any one named figure that isn't
+  // impossible by itself. They may still contradict several named ones together.
   claim result.has_contradictions() == not can_all_be_true(figures)
   claim can_all_be_true(result.unnamed(figures))
   claim every figure in figures {
@@ -79,6 +79,21 @@ pub fn recover(figures: [Figure]) -> Recovery {
       result.contradictions.is_empty()
         and every day, range in result.days { range.holds(reads.on(day)) }
     }
+  }
+
+  // If just one figure is wrong, every contradiction names it, and no provisional range leaves out
+  // the truth.
+  claim every truth: Reads {
+    every wrong in figures {
+      if explains(truth, figures.filter(other => other != wrong)) {
+        (every named in result.contradictions { named.has(wrong) })
+          and if result.has_contradictions() and figures.all_distinct(figure => figure) {
+            every day, range in result.days { range.holds(truth.on(day)) }
+          }
+      }
+    }
+  } by {
+    result.names_the_wrong_one(figures, wrong, truth)
   }
 
   sifted = contradictions.sift(figures.map(figure => figure.limit))

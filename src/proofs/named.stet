@@ -46,3 +46,18 @@ pub proof fn Recovery.explains_unnamed(self, figures: [Figure], reads: Reads) {
     @named().has(figure) == any named in @contradictions { named.has(figure) }
   }
 }
+
+proof fn Recovery.names_the_wrong_one(self, figures: [Figure], wrong: Figure, truth: Reads) {
+  require explains(truth, figures.filter(other => other != wrong))
+  require every named in @contradictions {
+    not can_all_be_true(named) and every figure in named { figures.has(figure) }
+  }
+
+  claim every named in @contradictions { named.has(wrong) }
+  claim if @has_contradictions() { explains(truth, @unnamed(figures)) }
+
+  prove every figure in figures { figure == wrong or meets(truth, figure.limit) }
+  prove every named in @contradictions { not explains(truth, named) }
+  prove every named in @contradictions { named.has(wrong) }
+  prove if @has_contradictions() { @contradictions[0].has(wrong) }
+}
