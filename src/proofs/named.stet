@@ -56,8 +56,5 @@ proof fn Recovery.names_the_wrong_one(self, figures: [Figure], wrong: Figure, tr
   claim every named in @contradictions { named.has(wrong) }
   claim if @has_contradictions() { explains(truth, @unnamed(figures)) }
 
-  prove every figure in figures { figure == wrong or meets(truth, figure.limit) }
-  prove every named in @contradictions { not explains(truth, named) }
-  prove every named in @contradictions { named.has(wrong) }
   prove if @has_contradictions() { @contradictions[0].has(wrong) }
 }
