@@ -130,6 +130,7 @@ test "an episode keeps its place and its exit code, whichever batch it's fetched
 test "knowing how the partner rounds narrows the ranges" {
   with_partner(() => {
     expect run_command("--rounding nearest moon-1").stdout.ends_with("  350 to 450\n")
+    expect run_command("--rounding up moon-1").stdout.ends_with("  301 to 400\n")
     expect run_command("--significant-zeros moon-1").stdout.ends_with("  400\n")
     expect run_command("--rounding sideways").exit_code == 2
   })
@@ -169,6 +170,17 @@ test "a partner that's down is tried four times" {
     run = run_command("")
     expect run.exit_code == 3 and run.stderr.contains("can't list the episodes")
     expect since.outgoing_calls("GET /episodes").size == 4
+  })
+}
+
+test "a call may take 30 seconds, and one that's slower is tried four times" {
+  (delay, stdout, exit_code, calls) = each((29s, moon, u8(0), 1), (31s, "", u8(3), 4))
+  with_partner(() => {
+    set_peer_behavior("partner", Behavior { delay })
+    since = checkpoint()
+    process = start_command("moon-1")
+    expect process.wait_for_exit(3m) == exit_code and process.stdout() == stdout
+    expect since.outgoing_calls("GET /episodes/moon-1").size == calls
   })
 }
 
