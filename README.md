@@ -49,8 +49,9 @@ the output is incomplete, as when an episode can't be fetched or read. The other
 
 The proofs run from an episode's decoded reply to its ranges and contradictions. The main claims are
 in src/episode.stet and src/recovery.stet. They rest on what a figure is taken to mean, which
-src/meaning.stet and src/notation.stet spell out, and on any rounding options being true of the
-partner.
+src/meaning.stet, src/notation.stet and `can_round` in src/rounding.stet spell out. So they suppose
+that a figure covers whole days, that a count was rounded no further than its last significant digit,
+that a plain 0 is exact, and that any rounding options are true of the partner.
 
 **Proved,** for every reply:
 - The figures are the statements that weren't restated later: all of those, once each, and no other.
@@ -84,4 +85,4 @@ that the days come from.
 - The rest of printing. Text and JSON are both compared with a slow model, on random episodes.
 - That the largest figures, and dates at either end of the calendar, cause no crash.
 - The built program, on ten-year histories whose true reads are known. One that agrees takes under
-  0.1 s. A contradiction that chains together hundreds of weekly totals can take several seconds.
+  0.1 s. A contradiction that chains together hundreds of weekly totals can take over ten seconds.
